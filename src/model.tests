@@ -1,0 +1,29 @@
+// A slow, obvious model for the tests: it lists every order. It calls none of the program's code.
+
+// Every order of the pictures 0 up to `size`.
+pub fn all_orders(size: Int) -> List<List<Int>> {
+  var orders: List<List<Int>> = [[]]
+  for picture in 0..size {
+    var longer = List<List<Int>>()
+    for order in orders {
+      for at in 0..=picture { longer.push(order[..at] + [picture] + order[at..]) }
+    }
+
+    orders = longer
+  }
+
+  orders
+}
+
+pub fn position(order: [Int], picture: Int) -> Int {
+  order.find(picture) else panic("an order has every picture")
+}
+
+pub fn is_before(order: [Int], a: Int, b: Int) -> Bool { position(order, a) < position(order, b) }
+
+// The orders that put the first of each pair before the second.
+pub fn consistent_orders(size: Int, pairs: [(Int, Int)]) -> List<List<Int>> {
+  all_orders(size).filter(order => pairs.all(((a, b)) => is_before(order, a, b)))
+}
+
+expect all_orders(3).sorted() == [[0, 1, 2], [0, 2, 1], [1, 0, 2], [1, 2, 0], [2, 0, 1], [2, 1, 0]]

@@ -1,0 +1,42 @@
+import ./model
+
+fn tally_of(size: PictureCount, pairs: [(Int, Int)]) -> Tally {
+  var constraints = Constraints.new(size)
+  for (earlier, later) in pairs { constraints.add(earlier, later) }
+  count(constraints)
+}
+
+fn expect_model(size: PictureCount, pairs: [(Int, Int)]) {
+  tally = tally_of(size, pairs)
+  orders = model.consistent_orders(size, pairs)
+  expect tally.total == orders.size
+}
+
+test "counts that are known by hand" {
+  expect tally_of(0, []).total == 1
+  expect tally_of(10, []).total == 3_628_800
+  expect tally_of(4, [(0, 1), (0, 2), (1, 3), (2, 3)]).total == 2
+  expect tally_of(3, [(0, 1), (1, 2), (2, 0)]).total == 0
+  expect tally_of(2, [(1, 1)]).total == 0
+}
+
+test "a zigzag of 12 pictures has the 12th Euler number of orders" {
+  zigzag = List.filled_by(11, i => if i % 2 == 0 { (i, i + 1) } else { (i + 1, i) })
+  expect tally_of(12, zigzag).total == 2_702_765
+}
+
+test "every set of constraints on three pictures matches the model" {
+  pairs = List.filled_by(9, i => (i / 3, i % 3))
+  for chosen in 0..512 {
+    expect_model(3, pairs.filter(((a, b)) => (chosen >> (3 * a + b)) & 1 == 1))
+  }
+}
+
+type OneOfSix = Int where 0 <= it < 6
+
+// Most random constraints contradict each other, so these are turned to agree with one order.
+test "constraints on six pictures match the model" (pairs: List<(OneOfSix, OneOfSix)>) {
+  truth = [4, 1, 5, 0, 3, 2]
+  distinct = pairs.filter(((a, b)) => a != b)
+  expect_model(6, distinct.map(((a, b)) => (truth[min(a, b)], truth[max(a, b)])))
+}
