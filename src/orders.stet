@@ -56,10 +56,52 @@ fn count_endings(constraints: Constraints) -> List<Count> {
   endings
 }
 
-// What's known about all the consistent orders together.
-pub data Tally { total: Count }
+// A count for each picture, or for each position.
+pub type Row = [Count; max_pictures]
 
+// What's known about all the consistent orders together.
+pub data Tally {
+  size: PictureCount,
+  total: Count,
+  before: [Row; max_pictures],  // before[a][b] orders have a earlier than b.
+  at: [Row; max_pictures],      // at[a][p] orders have a in position p, where 0 is the earliest.
+}
+
+// Every order is a path from the set of all pictures down to the empty set, which takes out one
+// picture at each step. The orders that share a step are each of its beginnings joined to each of
+// its endings, and in all of them the picture that's taken out is earlier than those that are left.
 pub fn count(constraints: Constraints) -> Tally {
+  size = constraints.size
+  all = constraints.all_pictures()
   endings = count_endings(constraints)
-  Tally { total: endings[constraints.all_pictures()] }
+  var before: [Row; max_pictures] = [[0; max_pictures]; max_pictures], at = before
+
+  // For each set, the ways to place all the other pictures first. A set's subsets are smaller
+  // numbers, so counting down finishes each entry before it's read.
+  var beginnings = List.filled(endings.size, Count(0))
+  beginnings[all] = 1
+  for left in reverse 1..all + 1 {
+    ways_here = beginnings[left]
+    if ways_here == 0 { continue }
+    position = size - left.count_ones()
+    for first in 0..size {
+      if not constraints.can_lead(left, first) { continue }
+      rest = without(left, first)
+      beginnings[rest] += ways_here
+      sharing = ways_here * endings[rest]
+      at[first][position] += sharing
+      add_to_each(edit before[first], rest, sharing)
+    }
+  }
+
+  Tally { size, total: endings[all], before, at }
+}
+
+fn add_to_each(edit row: Row, pictures: PictureSet, amount: Count) {
+  var rest = pictures
+  while rest != 0 {
+    picture = rest.trailing_zeros()
+    row[picture] += amount
+    rest = without(rest, picture)
+  }
 }

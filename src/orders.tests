@@ -10,6 +10,12 @@ fn expect_model(size: PictureCount, pairs: [(Int, Int)]) {
   tally = tally_of(size, pairs)
   orders = model.consistent_orders(size, pairs)
   expect tally.total == orders.size
+  for a in 0..size {
+    for b in 0..size {
+      expect tally.before[a][b] == orders.count(order => model.is_before(order, a, b))
+      expect tally.at[a][b] == orders.count(order => order[b] == a)
+    }
+  }
 }
 
 test "counts that are known by hand" {
@@ -39,4 +45,19 @@ test "constraints on six pictures match the model" (pairs: List<(OneOfSix, OneOf
   truth = [4, 1, 5, 0, 3, 2]
   distinct = pairs.filter(((a, b)) => a != b)
   expect_model(6, distinct.map(((a, b)) => (truth[min(a, b)], truth[max(a, b)])))
+}
+
+type OneOfTwelve = Int where 0 <= it < 12
+
+test "the two sides of a pair, and the positions of a picture, add up to the total" (
+  pairs: List<(OneOfTwelve, OneOfTwelve)>,
+) {
+  tally = tally_of(12, pairs.filter(((a, b)) => a != b).map(((a, b)) => (max(a, b), min(a, b))))
+  expect tally.total > 0
+  for a in 0..12 {
+    expect tally.at[a].sum() == tally.total
+    for b in 0..a {
+      expect tally.before[a][b] + tally.before[b][a] == tally.total
+    }
+  }
 }
