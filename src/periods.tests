@@ -1,0 +1,55 @@
+fn period(text: Str) -> Period { parse(text.words().list()) }
+
+fn days(text: Str) -> Text {
+  Period { first, last } = period(text)
+  "{Date.from_day_number(first)} {Date.from_day_number(last)}"
+}
+
+test "a date covers each of its days" {
+  expect days("1905") == "1905-01-01 1905-12-31"
+  expect days("February 1904") == "1904-02-01 1904-02-29"
+  expect days("feb 1900") == "1900-02-01 1900-02-28"
+  expect days("14 June 1905") == "1905-06-14 1905-06-14"
+}
+
+test "a range includes both of its ends" {
+  expect days("1890 to 1895") == "1890-01-01 1895-12-31"
+  expect days("June 1905 TO 1905") == "1905-06-01 1905-12-31"
+  expect days("1905 to 1 January 1905") == "1905-01-01 1905-01-01"
+  expect days("1900 or earlier") == "0000-01-01 1900-12-31"
+  expect days("Dec 1900 or Later") == "1900-12-01 9999-12-31"
+  expect days("9999 or later") == "9999-01-01 9999-12-31"
+  expect period("1895 to 1894") fails Problem.backwards
+}
+
+test "a date that's impossible or could be misread is refused" {
+  text = each(
+    "",
+    "95",
+    "19055",
+    "+905",
+    "1910-12",
+    "1890s",
+    "c. 1900",
+    "6 1905",
+    "Ju 1905",
+    "0 May 1905",
+    "29 February 1900",
+    "99999999999999999999 May 1905",
+    "1890 to",
+    "to 1890",
+    "1890 or 1891",
+    "1890 or",
+    "1890 to 1891 to 1892",
+    "1890 or later maybe",
+  )
+
+  expect period(text) fails Problem.unreadable
+}
+
+test "only periods with no day in common are in order" {
+  expect period("1904").is_wholly_before(period("1 January 1905"))
+  expect not period("1904").is_wholly_before(period("31 December 1904"))
+  expect not period("14 June 1905").is_wholly_before(period("14 June 1905"))
+  expect not period("1890 or later").is_wholly_before(period("9999"))
+}
