@@ -26,4 +26,19 @@ pub fn consistent_orders(size: Int, pairs: [(Int, Int)]) -> List<List<Int>> {
   all_orders(size).filter(order => pairs.all(((a, b)) => is_before(order, a, b)))
 }
 
+// True if the pictures can be given days from 0 on, which never go back, and are within each
+// (picture, first, last). It walks through the calendar, and doesn't compare one span with another.
+pub fn can_be_dated(order: [Int], spans: [(Int, Int, Int)]) -> Bool {
+  end = spans.map(span => span.2).max() else 0
+  var day = 0
+  for picture in order {
+    while spans.any(((dated, first, last)) => dated == picture and not (first <= day <= last)) {
+      day += 1
+      if day > end { return false }
+    }
+  }
+
+  true
+}
+
 expect all_orders(3).sorted() == [[0, 1, 2], [0, 2, 1], [1, 0, 2], [1, 2, 0], [2, 0, 1], [2, 1, 0]]
