@@ -1,0 +1,84 @@
+fn mistakes_in(file: [u8]) -> List<(Int, Problem)> {
+  _ = parse(file) catch e {
+    return e.list.map(mistake => (mistake.line_number, mistake.problem))
+  }
+
+  []
+}
+
+fn pairs_in(file: Str) -> List<(Picture, Picture)> {
+  parse(file).sequences.map(clue => (clue.earlier, clue.later))
+}
+
+test "reads pictures, clues and dates, and keeps each clue's line" {
+  evidence = parse(
+    "# The box\n\npicture a: Quay: low tide\n  b AFTER a: why \npicture b\nb dated June 1905\n"
+  )
+
+  expect evidence.labels
+    == [Label { name: "a", description: "Quay: low tide" }, Label { name: "b", description: "" }]
+  expect evidence.sequences == [
+    Sequence { earlier: 0, later: 1, source: Source { line_number: 4, text: "b AFTER a: why" } },
+  ]
+  source = Source { line_number: 6, text: "b dated June 1905" }
+  expect evidence.datings
+    == [Dating { picture: 1, period: periods.parse(["June", "1905"]), source }]
+}
+
+test "a name matches in any case, and however its fada was typed" {
+  expect pairs_in("picture Sráid\npicture cé\nSRA\u{301}ID before CÉ") == [(0, 1)]
+  expect mistakes_in("picture cé\npicture CÉ") == [(2, :repeated_picture("CÉ"))]
+  expect mistakes_in("picture cé\nce dated 1900") == [(2, :unknown_picture("ce"))]
+}
+
+test "a picture may be named by a number or a keyword" {
+  file = "picture picture\npicture before\npicture 1900\npicture before before\nbefore after 1900"
+  expect pairs_in(file) == [(0, 1), (2, 1)]
+}
+
+test "no line ending hides a clue" {
+  lines = ["\u{feff}picture a: note", "picture b", "# comment", "a before b"]
+  evidence = parse(lines.join(each("\n", "\r\n", "\r")))
+  expect evidence.sequences.map(clue => clue.source.line_number) == [4]
+}
+
+test "a line that isn't understood is a mistake" {
+  line =
+    each("a", "a before", "a befor b", "a before b a", "a before b # why", "picture c d", ": a")
+  expect mistakes_in("picture a\npicture b\n{line}") == [(3, :not_understood)]
+}
+
+test "every mistake is reported, in order" {
+  file = concat(["a before z\npicture a\npicture #1\na dated 19\na dated 1901 to 1900\n", [0xe1]])
+  expect mistakes_in(file) == [
+    (1, :unknown_picture("z")),
+    (3, :name_starts_comment),
+    (4, :bad_date(:unreadable)),
+    (5, :bad_date(:backwards)),
+    (6, :not_utf8),
+  ]
+}
+
+test "24 pictures are allowed, and a 25th isn't" {
+  pictures = List.filled_by(24, i => "picture p{i}\n").join("")
+  expect pairs_in("{pictures}p23 before p0") == [(23, 0)]
+  expect mistakes_in("{pictures}picture p24\np24 before p0")
+    == [(25, :too_many_pictures), (26, :too_many_pictures)]
+}
+
+test "after any damage, each line that isn't blank or a comment is used, or the file is refused" (
+  position: u16,
+  new_byte: u8?,
+) {
+  var file = copy "picture a: x\npicture b\n# c\na before b: y\nb dated 4 May 1900 or later\n".bytes
+  index = Int(position) % file.size
+  if new_byte is some(byte) { file[index] = byte } else { file.truncate(index) }
+  evidence = parse(file) catch e {
+    expect not e.list.is_empty()
+    return
+  }
+
+  lines = file.utf8_lossy().split_in(ascii_set("\r\n")).map(line => copy line.trim())
+  expect evidence.labels.size + evidence.sequences.size + evidence.datings.size
+    == lines.count(line => not line.is_empty() and not line.starts_with("#"))
+}
