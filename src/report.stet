@@ -1,0 +1,104 @@
+// Lays out what was found, for a terminal or a printout.
+import printf
+import unicode
+import ./evidence { Evidence }
+import ./figures { share, with_commas }
+import ./findings { Question }
+import ./orders { Count, Picture, Tally }
+
+// A clue file may have been passed around, so its text isn't allowed to control the terminal.
+fn printable(text: Str) -> Text { printf.replace_control_chars(text.replace("\t", " ")) }
+
+fn name(evidence: Evidence, picture: Picture) -> Text { printable(evidence.labels[picture].name) }
+
+fn description(evidence: Evidence, picture: Picture) -> Text {
+  printable(evidence.labels[picture].description)
+}
+
+fn indented_table(rows: [List<Text>], alignments: [unicode.Align]) -> Text {
+  unicode.format_table(rows, alignments).lines().map(line => "  {line.trim_end()}\n").join("")
+}
+
+fn order_count(count: Count) -> Text {
+  if count == 1 { "1 order" } else { "{with_commas(count)} orders" }
+}
+
+fn summary(evidence: Evidence, tally: Tally) -> Text {
+  pictures = evidence.labels.size.with_noun("picture")
+  clues = (evidence.sequences.size + evidence.datings.size).with_noun("clue")
+  "{pictures}, {clues}, {order_count(tally.total)} possible.\n"
+}
+
+// A picture's positions have no gaps, since it can move one step at a time between its extremes.
+fn span(positions: [Int]) -> (Int, Int) { (positions[0], positions[positions.size - 1]) }
+
+fn position_table(evidence: Evidence, tally: Tally) -> Text {
+  pictures = List.filled_by(tally.size, picture => {
+    (picture, findings.possible_positions(tally, picture))
+  })
+
+  rows: List<List<Text>> = pictures
+    .sorted_by(((_, positions)) => span(positions))
+    .map(((picture, positions)) => {
+      (first, last) = span(positions)
+      range = if first == last { "{first + 1}" } else { "{first + 1} to {last + 1}" }
+      strip = List.filled_by(tally.size, at => if positions.has(at) { "#" } else { "." }).join("")
+      [name(evidence, picture), range, strip, description(evidence, picture)]
+    })
+
+  "Possible positions, where 1 is the earliest\n" + indented_table(rows, [])
+}
+
+fn verdict(evidence: Evidence, tally: Tally, pair: Question) -> Text {
+  for (earlier, later) in [(pair.a, pair.b), (pair.b, pair.a)] {
+    if findings.is_definitely_earlier(tally, earlier, later) {
+      return "{name(evidence, earlier)} is definitely earlier"
+    }
+  }
+
+  "open"
+}
+
+fn pair_table(evidence: Evidence, tally: Tally) -> Text {
+  var rows: List<List<Text>> = [["A", "B", "A earlier", "share", "B earlier", "share", "verdict"]]
+  for pair in findings.questions(tally) {
+    rows.push([
+      name(evidence, pair.a),
+      name(evidence, pair.b),
+      with_commas(pair.if_yes),
+      share(pair.if_yes, tally.total),
+      with_commas(pair.if_no),
+      share(pair.if_no, tally.total),
+      verdict(evidence, tally, pair),
+    ])
+  }
+
+  "Orders on each side of each pair\n"
+    + indented_table(rows, [:left, :left, :right, :right, :right, :right])
+}
+
+fn advice(evidence: Evidence, tally: Tally) -> Text {
+  questions = findings.best_questions(tally)
+  best = questions.first() else return "Nothing is left to research: the clues settle the order.\n"
+  var text = "Research next: was {name(evidence, best.a)} taken before {name(evidence, best.b)}?\n"
+  for (answer, left) in [("Yes", best.if_yes), ("No", best.if_no)] {
+    text += "  {answer} would leave {order_count(left)} ({share(left, tally.total)}).\n"
+  }
+
+  ties = questions.size - 1
+  if ties > 0 {
+    text += "  {ties.with_noun("other pair")} would be just as useful.\n"
+  }
+
+  text
+}
+
+// The advice goes last, where it's still on the screen after a long table.
+pub fn of_orders(evidence: Evidence, tally: Tally) -> Text {
+  require tally.total > 0
+
+  var sections: List<Text> = [summary(evidence, tally), position_table(evidence, tally)]
+  if tally.size > 1 { sections.push(pair_table(evidence, tally)) }
+  sections.push(advice(evidence, tally))
+  sections.join("\n")
+}

@@ -1,0 +1,64 @@
+import ./clue_file
+import ./orders
+
+fn report_on(file: Str) -> Text {
+  evidence = clue_file.parse(file)
+  of_orders(evidence, orders.count(evidence.constraints()))
+}
+
+test "a whole report" {
+  file = """
+    picture fair: Fair day on the bridge
+    picture quay
+    picture works: The bridge being built
+    works before fair
+    """
+
+  expect report_on(file) == """
+    3 pictures, 1 clue, 3 orders possible.
+
+    Possible positions, where 1 is the earliest
+      works  1 to 2  ##.  The bridge being built
+      quay   1 to 3  ###
+      fair   2 to 3  .##  Fair day on the bridge
+
+    Orders on each side of each pair
+      A     B      A earlier  share  B earlier  share  verdict
+      fair  quay           1  33.3%          2  66.7%  open
+      fair  works          0     0%          3   100%  works is definitely earlier
+      quay  works          1  33.3%          2  66.7%  open
+
+    Research next: was fair taken before quay?
+      Yes would leave 1 order (33.3%).
+      No would leave 2 orders (66.7%).
+      1 other pair would be just as useful.
+
+    """
+}
+
+test "a single picture has no pairs" {
+  expect report_on("picture a\na dated 1900") == """
+    1 picture, 1 clue, 1 order possible.
+
+    Possible positions, where 1 is the earliest
+      a  1  #
+
+    Nothing is left to research: the clues settle the order.
+
+    """
+}
+
+test "a pair that only one order disputes stays open" {
+  // There are two chains of eight, and just one order has the whole of the second one first.
+  var file = "picture x\npicture y\nx before a0\n"
+  for i in 0..7 { file += "picture a{i}\npicture b{i}\n" }
+  for i in 1..7 { file += "a{i - 1} before a{i}\nb{i - 1} before b{i}\n" }
+  file += "y before b0\n"
+  row = report_on(file).lines().first_where(line => line.words().list() is ["x", "b6", ..])
+    else panic("every pair has a row")
+  expect row.words().list() == ["x", "b6", "12,869", ">99.9%", "1", "<0.1%", "open"]
+}
+
+test "the file's text can't control the terminal" {
+  expect not report_on("picture a\u{1b}[2J: \u{1b}[1m\npicture b").has('\u{1b}')
+}
