@@ -1,9 +1,10 @@
 // Lays out what was found, for a terminal or a printout.
 import printf
 import unicode
-import ./evidence { Evidence }
+import ./evidence { Evidence, Link, Source }
 import ./figures { share, with_commas }
 import ./findings { Question }
+import ./loops { Loop }
 import ./orders { Count, Picture, Tally }
 
 // A clue file may have been passed around, so its text isn't allowed to control the terminal.
@@ -101,4 +102,29 @@ pub fn of_orders(evidence: Evidence, tally: Tally) -> Text {
   if tally.size > 1 { sections.push(pair_table(evidence, tally)) }
   sections.push(advice(evidence, tally))
   sections.join("\n")
+}
+
+fn quote(source: Source) -> Text { "    line {source.line_number}: {printable(source.text)}\n" }
+
+fn explain_link(evidence: Evidence, link: Link) -> Text {
+  step = "  {name(evidence, link.earlier)} is before {name(evidence, link.later)}"
+  match link.reason {
+    :stated(source) => "{step}\n{quote(source)}"
+    :dated(earlier, later) => {
+      why = if link.earlier == link.later { "since its dates don't overlap" } else { "by date" }
+      "{step}, {why}\n{quote(earlier)}{quote(later)}"
+    }
+  }
+}
+
+fn explain_loop(evidence: Evidence, found: Loop) -> Text {
+  start = name(evidence, found.links[0].earlier)
+  stops = found.links.map(link => " -> {name(evidence, link.later)}").join("")
+  "Loop: {start}{stops}\n" + found.links.map(link => explain_link(evidence, link)).join("")
+}
+
+pub fn of_loops(evidence: Evidence, loops: [Loop]) -> Text {
+  explained = loops.map(found => explain_loop(evidence, found)).join("\n")
+  "The clues contradict each other, so no order is possible.\n\n{explained}\n"
+    + "At least one line in each loop is wrong. Correct it, and run this again.\n"
 }

@@ -1,4 +1,5 @@
 import ./clue_file
+import ./loops
 import ./orders
 
 fn report_on(file: Str) -> Text {
@@ -62,3 +63,46 @@ test "a pair that only one order disputes stays open" {
 test "the file's text can't control the terminal" {
   expect not report_on("picture a\u{1b}[2J: \u{1b}[1m\npicture b").has('\u{1b}')
 }
+
+fn loops_in(file: Str) -> Text {
+  evidence = clue_file.parse(file)
+  of_loops(evidence, loops.find(evidence))
+}
+
+test "each step of a loop quotes the lines behind it" {
+  file = """
+    picture works
+    picture fair
+    picture quay
+    picture mill
+    works before fair: the bridge is finished
+    quay after fair
+    works dated 1895
+    quay dated 1890 or earlier: postmark
+    mill dated 1901
+    mill dated May 1900
+    """
+
+  expect loops_in(file) == """
+    The clues contradict each other, so no order is possible.
+
+    Loop: mill -> mill
+      mill is before mill, since its dates don't overlap
+        line 10: mill dated May 1900
+        line 9: mill dated 1901
+
+    Loop: works -> fair -> quay -> works
+      works is before fair
+        line 5: works before fair: the bridge is finished
+      fair is before quay
+        line 6: quay after fair
+      quay is before works, by date
+        line 8: quay dated 1890 or earlier: postmark
+        line 7: works dated 1895
+
+    At least one line in each loop is wrong. Correct it, and run this again.
+
+    """
+}
+
+expect not loops_in("picture a\u{1b}\na\u{1b} before a\u{1b}: \u{1b}[2J").has('\u{1b}')
