@@ -1,5 +1,15 @@
 // What the counts say: which pairs are settled, where a picture can be, and what to ask next.
+import ./evidence { Evidence }
+import ./loops { Loop }
 import ./orders { Count, Picture, Tally }
+
+pub type Loops = List<Loop> where it.size > 0
+pub type Outcome = consistent(Tally) | contradictory(Loops)
+
+pub fn outcome(evidence: Evidence) -> Outcome {
+  tally = orders.count(evidence.constraints())
+  if tally.total > 0 { :consistent(tally) } else { :contradictory(loops.find(evidence)) }
+}
 
 pub fn is_definitely_earlier(tally: Tally, a: Picture, b: Picture) -> Bool {
   tally.total > 0 and tally.before[a][b] == tally.total
