@@ -2,6 +2,7 @@
 //
 // There may be over 10^23 orders, so they're never listed. How an order can go on depends only on
 // which pictures are left to place, so the work is done once for each set of pictures.
+part proofs/listing
 
 // The tables have an entry for each set, so each extra picture doubles the time and the memory.
 pub const max_pictures = 24
@@ -24,12 +25,62 @@ fn without(set: PictureSet, picture: Picture) -> PictureSet { set & ~(u32(1) << 
 // Which pictures have to come before which. They're numbered from 0 up to `size`.
 pub type Constraints { pub readonly size: PictureCount, predecessors: [PictureSet; max_pictures] }
 
+pub spec fn Constraints.demands(self, earlier: Int, later: Int) -> Bool {
+  0 <= earlier < @size and 0 <= later < @size and has_bit32(@predecessors[later], earlier)
+}
+
+// An order is a list of pictures, from the earliest to the latest.
+pub spec fn is_before(order: [Int], a: Int, b: Int) -> Bool {
+  order.size > 0 and (order[0] == a and order[1..].has(b) or is_before(order[1..], a, b))
+}
+
+pub spec fn has_no_repeats(order: [Int]) -> Bool {
+  order.size == 0 or not order[1..].has(order[0]) and has_no_repeats(order[1..])
+}
+
+// True if `order` has each of the pictures once, and nothing else.
+pub spec fn is_order(size: Int, order: [Int]) -> Bool {
+  has_no_repeats(order)
+    and (every picture in order { 0 <= picture < size })
+    and (every picture in 0..size { order.has(picture) })
+}
+
+pub spec fn Constraints.allows(self, order: [Int]) -> Bool {
+  is_order(@size, order) and every a in 0..@size {
+    every b in 0..@size {
+      if @demands(a, b) { is_before(order, a, b) }
+    }
+  }
+}
+
+// The list that the counts are about. It's only imagined, and never built.
+pub spec fn Constraints.allowed_orders(self) -> List<List<Int>> { listed(self, @all_pictures()) }
+
+pub proof fn each_allowed_order_is_listed_once(constraints: Constraints, order: List<Int>) {
+  claim constraints.allowed_orders().count_of(order) == Int(constraints.allows(order))
+
+  all_pictures_members(constraints)
+  listed_once(constraints, constraints.all_pictures(), order)
+  is_path_means(constraints, constraints.all_pictures(), order)
+}
+
 pub fn Constraints.new(size: PictureCount) -> Constraints {
+  claim result.size == size
+  claim every a in 0..size {
+    every b in 0..size { not result.demands(a, b) }
+  }
+
   Constraints { size, predecessors: [0; max_pictures] }
 }
 
 pub fn Constraints.add(edit self, earlier: Picture, later: Picture) {
   require earlier < @size, later < @size
+  claim @size == old @size
+  claim every a in 0..@size {
+    every b in 0..@size {
+      @demands(a, b) == ((old self).demands(a, b) or a == earlier and b == later)
+    }
+  }
 
   @predecessors[later] = with_picture(@predecessors[later], earlier)
 }

@@ -1,0 +1,193 @@
+// Lists the orders of a set of pictures, and proves that the list has just the allowed ones.
+part of orders
+
+proof fn without_members(set: PictureSet, picture: Picture) {
+  claim every other in 0..32 {
+    has_bit32(without(set, picture), other) == (has_bit32(set, other) and other != picture)
+  }
+
+  claim if has(set, picture) { without(set, picture) < set }
+}
+
+proof fn all_pictures_members(constraints: Constraints) {
+  claim every picture in 0..32 {
+    has_bit32(constraints.all_pictures(), picture) == (picture < constraints.size)
+  }
+}
+
+proof fn empty_means(set: PictureSet) {
+  claim (set == 0) == every picture in 0..32 { not has_bit32(set, picture) }
+}
+
+proof fn can_lead_means(constraints: Constraints, left: PictureSet, picture: Picture) {
+  claim constraints.can_lead(left, picture)
+    == (has_bit32(left, picture) and every other in 0..32 {
+      not (has_bit32(left, other) and has_bit32(constraints.predecessors[picture], other))
+    })
+}
+
+spec fn each_after(first: Int, orders: [List<Int>]) -> List<List<Int>> {
+  claim result.size == orders.size
+
+  if orders.size == 0 { return [] }
+  each_after(first, orders[..orders.size - 1]) + [[first] + orders[orders.size - 1]]
+}
+
+// The orders of `left` whose first picture is numbered below `limit`.
+spec fn led_by(constraints: Constraints, left: PictureSet, limit: Int) -> List<List<Int>> {
+  decreases (left, limit)
+
+  if limit <= 0 or limit > constraints.size { return [] }
+  first = limit - 1
+  others = led_by(constraints, left, first)
+  if not constraints.can_lead(left, first) { return others }
+  rest = without(left, first)
+  others
+    + each_after(first, if rest == 0 { [[]] } else { led_by(constraints, rest, constraints.size) })
+}
+
+spec fn listed(constraints: Constraints, left: PictureSet) -> List<List<Int>> {
+  if left == 0 { [[]] } else { led_by(constraints, left, constraints.size) }
+}
+
+// True if each picture of `order` can lead in its turn, until none are left.
+spec fn is_path(constraints: Constraints, left: PictureSet, order: [Int]) -> Bool {
+  decreases order.size
+
+  if order.size == 0 { return left == 0 }
+  0 <= order[0] < constraints.size
+    and constraints.can_lead(left, order[0])
+    and is_path(constraints, without(left, order[0]), order[1..])
+}
+
+proof fn each_after_count_of(first: Int, orders: [List<Int>], order: List<Int>) {
+  claim each_after(first, orders).count_of(order)
+    == if order.size > 0 and order[0] == first { orders.count_of(order[1..]) } else { 0 }
+
+  if orders.size > 0 {
+    each_after_count_of(first, orders[..orders.size - 1], order)
+    last = orders[orders.size - 1]
+    prove ([first] + last == order) == (order.size > 0 and order[0] == first and last == order[1..])
+    count_of_concat(each_after(first, orders[..orders.size - 1]), [[first] + last], order)
+    if order.size > 0 { count_of_last(orders, order[1..]) }
+  }
+}
+
+proof fn led_by_count_of(constraints: Constraints, left: PictureSet, limit: Int, order: List<Int>) {
+  require 0 <= limit <= constraints.size
+  decreases limit
+  claim led_by(constraints, left, limit).count_of(order)
+    == if order.size > 0 and 0 <= order[0] < limit and constraints.can_lead(left, order[0]) {
+      listed(constraints, without(left, order[0])).count_of(order[1..])
+    } else {
+      0
+    }
+
+  if limit > 0 {
+    first = limit - 1
+    endings = listed(constraints, without(left, first))
+    led_by_count_of(constraints, left, first, order)
+    each_after_count_of(first, endings, order)
+    count_of_concat(led_by(constraints, left, first), each_after(first, endings), order)
+  }
+}
+
+proof fn listed_once(constraints: Constraints, left: PictureSet, order: List<Int>) {
+  decreases order.size
+  claim listed(constraints, left).count_of(order) == Int(is_path(constraints, left, order))
+
+  led_by_count_of(constraints, left, constraints.size, order)
+  if order.size > 0 and 0 <= order[0] < constraints.size {
+    listed_once(constraints, without(left, order[0]), order[1..])
+  }
+}
+
+// True if `order` has each picture of `left` once, and nothing else.
+spec fn arranges(left: PictureSet, order: [Int]) -> Bool {
+  has_no_repeats(order)
+    and (every picture in order { has_bit32(left, picture) })
+    and (every picture in 0..32 {
+      if has_bit32(left, picture) { order.has(picture) }
+    })
+}
+
+spec fn obeys(constraints: Constraints, left: PictureSet, order: [Int]) -> Bool {
+  every a in 0..constraints.size {
+    every b in 0..constraints.size {
+      if has_bit32(left, a) and has_bit32(left, b) and constraints.demands(a, b) {
+        is_before(order, a, b)
+      }
+    }
+  }
+}
+
+proof fn is_before_members(order: [Int], a: Int, b: Int) {
+  claim if is_before(order, a, b) { order.has(a) and order[1..].has(b) }
+
+  if order.size > 0 { is_before_members(order[1..], a, b) }
+}
+
+proof fn arranges_step(left: PictureSet, order: [Int]) {
+  require order.size > 0, 0 <= order[0] < max_pictures
+  claim arranges(left, order)
+    == (has_bit32(left, order[0]) and arranges(without(left, order[0]), order[1..]))
+
+  without_members(left, order[0])
+  prove every picture in 0..32 {
+    order.has(picture) == (picture == order[0] or order[1..].has(picture))
+  }
+}
+
+proof fn obeys_step(constraints: Constraints, left: PictureSet, order: [Int]) {
+  require order.size > 0, 0 <= order[0] < constraints.size, has_bit32(left, order[0])
+  require every picture in constraints.size..32 { not has_bit32(left, picture) }
+  require arranges(without(left, order[0]), order[1..])
+  claim obeys(constraints, left, order)
+    == (constraints.can_lead(left, order[0])
+      and obeys(constraints, without(left, order[0]), order[1..]))
+
+  first = order[0]
+  rest = without(left, first)
+  without_members(left, first)
+  can_lead_means(constraints, left, first)
+  prove not order[1..].has(first)
+  prove every a in 0..32 { not is_before(order, a, first) } by {
+    is_before_members(order, a, first)
+  }
+
+  prove every b in 0..32 {
+    if has_bit32(rest, b) { is_before(order, first, b) }
+  }
+
+  prove every a in 0..32 {
+    every b in 0..32 {
+      if a != first { is_before(order, a, b) == is_before(order[1..], a, b) }
+    }
+  }
+
+  if obeys(constraints, left, order) {
+    prove every a in 0..constraints.size {
+      not (has_bit32(left, a) and constraints.demands(a, first))
+    }
+
+    prove constraints.can_lead(left, first)
+    prove obeys(constraints, rest, order[1..])
+  }
+}
+
+proof fn is_path_means(constraints: Constraints, left: PictureSet, order: [Int]) {
+  require every picture in constraints.size..32 { not has_bit32(left, picture) }
+  decreases order.size
+  claim is_path(constraints, left, order)
+    == (arranges(left, order) and obeys(constraints, left, order))
+
+  if order.size == 0 {
+    empty_means(left)
+  } else if 0 <= order[0] < constraints.size and has_bit32(left, order[0]) {
+    rest = without(left, order[0])
+    without_members(left, order[0])
+    is_path_means(constraints, rest, order[1..])
+    arranges_step(left, order)
+    if arranges(rest, order[1..]) { obeys_step(constraints, left, order) }
+  }
+}
