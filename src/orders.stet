@@ -2,7 +2,7 @@
 //
 // There may be over 10^23 orders, so they're never listed. How an order can go on depends only on
 // which pictures are left to place, so the work is done once for each set of pictures.
-part proofs/listing
+part proofs/counting, proofs/listing
 
 // The tables have an entry for each set, so each extra picture doubles the time and the memory.
 pub const max_pictures = 24
@@ -94,10 +94,19 @@ fn Constraints.can_lead(self, left: PictureSet, picture: Picture) -> Bool {
 
 // For each set of pictures, counts the ways to put just those in order.
 fn count_endings(constraints: Constraints) -> List<Count> {
+  claim result.size == constraints.all_pictures() + 1
+  claim every set in 0..result.size { result[set] == listed(constraints, u32(set)).size }
+
   var endings: List<Count> = [1]
   for left in 1..constraints.all_pictures() + 1 {
+    invariant endings.size == left
+    invariant every set in 0..endings.size { endings[set] == listed(constraints, u32(set)).size }
+
     var ways: Count = 0
     for first in 0..constraints.size {
+      invariant ways == led_by(constraints, left, first).size
+
+      proof without_members(left, first)
       if constraints.can_lead(left, first) { ways += endings[without(left, first)] }
     }
 
@@ -118,41 +127,141 @@ pub data Tally {
   at: [Row; max_pictures],      // at[a][p] orders have a in position p, where 0 is the earliest.
 }
 
+// True if these are the counts for exactly the orders that the constraints allow.
+pub spec fn Tally.describes(self, constraints: Constraints) -> Bool {
+  orders = constraints.allowed_orders()
+  @size == constraints.size and @total == orders.size and every a in 0..@size {
+    (every b in 0..@size {
+      @before[a][b] == orders.count(order => is_before(order, a, b))
+    })
+      and every position in 0..@size {
+        @at[a][position] == orders.count(order => order.get(position) == some(a))
+      }
+  }
+}
+
 // Every order is a path from the set of all pictures down to the empty set, which takes out one
 // picture at each step. The orders that share a step are each of its beginnings joined to each of
-// its endings, and in all of them the picture that's taken out is earlier than those that are left.
+// its endings.
 pub fn count(constraints: Constraints) -> Tally {
-  size = constraints.size
+  claim result.describes(constraints)
+
   all = constraints.all_pictures()
   endings = count_endings(constraints)
-  var before: [Row; max_pictures] = [[0; max_pictures]; max_pictures], at = before
+  zeros: [Row; max_pictures] = [[0; max_pictures]; max_pictures]
+  var tally = Tally { size: constraints.size, total: endings[all], before: zeros, at: zeros }
 
   // For each set, the ways to place all the other pictures first. A set's subsets are smaller
   // numbers, so counting down finishes each entry before it's read.
   var beginnings = List.filled(endings.size, Count(0))
   beginnings[all] = 1
+  prove every fact: Fact {
+    pending(constraints, beginnings, all + 1, fact) == matching(listed(constraints, all), fact)
+  } by {
+    nothing_pending(constraints, beginnings, all, fact)
+  }
+
   for left in reverse 1..all + 1 {
-    ways_here = beginnings[left]
-    if ways_here == 0 { continue }
-    position = size - left.count_ones()
-    for first in 0..size {
-      if not constraints.can_lead(left, first) { continue }
-      rest = without(left, first)
-      beginnings[rest] += ways_here
-      sharing = ways_here * endings[rest]
-      at[first][position] += sharing
-      add_to_each(edit before[first], rest, sharing)
+    invariant beginnings.size == endings.size
+    invariant tally.size == constraints.size and tally.total == endings[all]
+    invariant every fact: Fact {
+      if is_about(fact, constraints.size) {
+        tally.entry(fact) + pending(constraints, beginnings, left, fact)
+          == matching(listed(constraints, all), fact)
+      }
+    }
+
+    if beginnings[left] != 0 {
+      step_from(constraints, left, endings, edit beginnings, edit tally)
     }
   }
 
-  Tally { size, total: endings[all], before, at }
+  proof all_counted(constraints, beginnings, tally)
+  tally
+}
+
+// Takes each step that leads on from the set `left`.
+fn step_from(
+  constraints: Constraints,
+  left: PictureSet,
+  endings: [Count],
+  edit beginnings: [Count],
+  edit tally: Tally,
+) {
+  proved require 0 < left < endings.size, beginnings.size == endings.size
+  proved require endings.size <= 1 << max_pictures, tally.size == constraints.size
+  proved require every set in 0..endings.size { endings[set] == listed(constraints, u32(set)).size }
+  claim tally.size == old tally.size and tally.total == old tally.total
+  claim every fact: Fact {
+    if is_about(fact, constraints.size) {
+      tally.entry(fact) + pending(constraints, beginnings, left, fact)
+        == (old tally).entry(fact) + pending(constraints, old beginnings, left + 1, fact)
+    }
+  }
+
+  ways_here = beginnings[left]
+  for first in 0..constraints.size {
+    invariant tally.size == old tally.size and tally.total == old tally.total
+    invariant every fact: Fact {
+      if is_about(fact, constraints.size) {
+        tally.entry(fact) + pending(constraints, beginnings, left, fact)
+          == (old tally).entry(fact)
+            + pending(constraints, old beginnings, left, fact)
+            + ways_here * matching(led_by(constraints, left, first), fact)
+      }
+    }
+
+    if not constraints.can_lead(left, first) { continue }
+    rest = without(left, first)
+    proof without_members(left, first)
+    spec unchanged = beginnings
+    beginnings[rest] += ways_here
+    tally.record(first, rest, ways_here * endings[rest])
+    prove every fact: Fact {
+      if is_about(fact, constraints.size) {
+        pending(constraints, beginnings, left, fact)
+            + (if settles(fact, first, rest) { ways_here * endings[rest] } else { 0 })
+            + ways_here * matching(led_by(constraints, left, first), fact)
+          == pending(constraints, unchanged, left, fact)
+            + ways_here * matching(led_by(constraints, left, first + 1), fact)
+      }
+    } by {
+      pending_grows(constraints, unchanged, beginnings, rest, ways_here, left, fact)
+      matching_step(constraints, left, first, ways_here, fact)
+    }
+  }
+}
+
+// Counts some orders in which `picture` is followed by just the pictures of `later`.
+fn Tally.record(edit self, picture: Picture, later: PictureSet, orders: Count) {
+  claim @size == old @size and @total == old @total
+  claim every fact: Fact {
+    if is_about(fact, @size) {
+      @entry(fact)
+        == (old self).entry(fact) + if settles(fact, picture, later) { orders } else { 0 }
+    }
+  }
+
+  @at[picture][@size - 1 - later.count_ones()] += orders
+  add_to_each(edit @before[picture], later, orders)
 }
 
 fn add_to_each(edit row: Row, pictures: PictureSet, amount: Count) {
+  claim every picture in 0..max_pictures {
+    row[picture] == (old row)[picture] + if has_bit32(pictures, picture) { amount } else { 0 }
+  }
+
   var rest = pictures
   while rest != 0 {
+    invariant every picture in 0..max_pictures {
+      row[picture] + (if has_bit32(rest, picture) { amount } else { 0 })
+        == (old row)[picture] + if has_bit32(pictures, picture) { amount } else { 0 }
+    }
+
     picture = rest.trailing_zeros()
+    prove has_bit32(rest, picture)
     row[picture] += amount
+    proof without_members(rest, picture)
     rest = without(rest, picture)
   }
 }
