@@ -1,5 +1,5 @@
 // The pictures and the clues about them, and which picture each clue puts before which.
-import ./orders { Constraints, Picture, max_pictures }
+import ./orders { Constraints, Picture, is_before, is_order, max_pictures }
 import ./periods { Period }
 
 pub data Label { name: Text, description: Text }
@@ -24,8 +24,35 @@ pub type Reason = stated(Source) | dated(earlier: Source, later: Source)
 // Two pictures that the clues put in order directly, and not by way of a third.
 pub data Link { earlier: Picture, later: Picture, reason: Reason }
 
+// True if a clue, or two dates, put `a` before `b`.
+pub spec fn Evidence.demands(self, a: Int, b: Int) -> Bool {
+  (any clue in @sequences { clue.earlier == a and clue.later == b }) or any one in @datings {
+    any other in @datings {
+      one.picture == a and other.picture == b and one.period.last < other.period.first
+    }
+  }
+}
+
+// True if `order` has each picture once, and goes against no clue and no date.
+pub spec fn Evidence.allows(self, order: [Int]) -> Bool {
+  is_order(@labels.size, order)
+    and (every clue in @sequences { is_before(order, clue.earlier, clue.later) })
+    and every one in @datings {
+      every other in @datings {
+        if one.period.last < other.period.first { is_before(order, one.picture, other.picture) }
+      }
+    }
+}
+
+// No clue is dropped on its way to the count, and none is made up.
+pub proof fn constraints_mean_the_clues(evidence: Evidence, order: List<Int>) {
+  claim evidence.constraints().allows(order) == evidence.allows(order)
+}
+
 // A picture with two dates that can't both be true is earlier than itself, which is a loop.
 fn Evidence.reason(self, earlier: Picture, later: Picture) -> Reason? {
+  claim (result is not none) == @demands(earlier, later)
+
   if @sequences.first_where(clue => clue.earlier == earlier and clue.later == later) is some(clue) {
     return :stated(clue.source)
   }
@@ -36,11 +63,40 @@ fn Evidence.reason(self, earlier: Picture, later: Picture) -> Reason? {
   :dated(ends_first.source, starts_last.source)
 }
 
+pub spec fn is_linked(links: [Link], a: Int, b: Int) -> Bool {
+  any link in links { link.earlier == a and link.later == b }
+}
+
 // One link for each pair that has any, however many clues repeat it.
 pub fn Evidence.links(self) -> List<Link> {
+  claim every link in result { @demands(link.earlier, link.later) }
+  claim every a in 0..@labels.size {
+    every b in 0..@labels.size {
+      if @demands(a, b) { is_linked(result, a, b) }
+    }
+  }
+
   var links = List<Link>()
   for earlier in 0..@labels.size {
+    invariant every link in links { @demands(link.earlier, link.later) }
+    invariant every a in 0..earlier {
+      every b in 0..@labels.size {
+        if @demands(a, b) { is_linked(links, a, b) }
+      }
+    }
+
     for later in 0..@labels.size {
+      invariant every link in links { @demands(link.earlier, link.later) }
+      invariant every a in 0..earlier {
+        every b in 0..@labels.size {
+          if @demands(a, b) { is_linked(links, a, b) }
+        }
+      }
+
+      invariant every b in 0..later {
+        if @demands(earlier, b) { is_linked(links, earlier, b) }
+      }
+
       if @reason(earlier, later) is some(reason) { links.push(Link { earlier, later, reason }) }
     }
   }
@@ -49,7 +105,21 @@ pub fn Evidence.links(self) -> List<Link> {
 }
 
 pub fn Evidence.constraints(self) -> Constraints {
+  claim result.size == @labels.size
+  claim every a in 0..@labels.size {
+    every b in 0..@labels.size { result.demands(a, b) == @demands(a, b) }
+  }
+
   var constraints = Constraints.new(@labels.size)
-  for link in @links() { constraints.add(link.earlier, link.later) }
+  links = @links()
+  for at, link in links {
+    invariant constraints.size == @labels.size
+    invariant every a in 0..@labels.size {
+      every b in 0..@labels.size { constraints.demands(a, b) == is_linked(links[..at], a, b) }
+    }
+
+    constraints.add(link.earlier, link.later)
+  }
+
   constraints
 }
