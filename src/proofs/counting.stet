@@ -171,7 +171,7 @@ proof fn matching_step(
     == matching(led_by(constraints, left, first), fact) + matching(each_after(first, endings), fact)
 }
 
-proof fn allowed_sizes(constraints: Constraints) {
+pub proof fn allowed_sizes(constraints: Constraints) {
   claim every order in constraints.allowed_orders() { order.size == constraints.size } by {
     listed_are_paths(constraints, constraints.all_pictures())
     path_members(constraints, constraints.all_pictures(), order)

@@ -191,3 +191,22 @@ proof fn is_path_means(constraints: Constraints, left: PictureSet, order: [Int])
     if arranges(rest, order[1..]) { obeys_step(constraints, left, order) }
   }
 }
+
+pub proof fn one_is_before_the_other(order: [Int], a: Int, b: Int) {
+  require has_no_repeats(order), order.has(a), order.has(b), a != b
+  decreases order.size
+  claim is_before(order, a, b) != is_before(order, b, a)
+
+  is_before_members(order[1..], a, b)
+  is_before_members(order[1..], b, a)
+  if order[0] != a and order[0] != b { one_is_before_the_other(order[1..], a, b) }
+}
+
+pub proof fn never_before_an_earlier_one(order: [Int], i: Int, j: Int) {
+  require has_no_repeats(order), 0 <= i <= j < order.size
+  decreases order.size
+  claim not is_before(order, order[j], order[i])
+
+  is_before_members(order, order[j], order[i])
+  if i > 0 { never_before_an_earlier_one(order[1..], i - 1, j - 1) }
+}

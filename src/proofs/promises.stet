@@ -1,0 +1,74 @@
+// The rules in NOTES.md, stated from the clues to the findings.
+part of findings
+
+// The orders that the counts are about.
+pub spec fn consistent_orders(evidence: Evidence) -> List<List<Int>> {
+  evidence.constraints().allowed_orders()
+}
+
+pub proof fn each_consistent_order_counts_once(evidence: Evidence, order: List<Int>) {
+  claim consistent_orders(evidence).count_of(order) == Int(evidence.allows(order))
+  claim consistent_orders(evidence).has(order) == evidence.allows(order)
+
+  orders.each_allowed_order_is_listed_once(evidence.constraints(), order)
+  constraints_mean_the_clues(evidence, order)
+  count_of_positive(consistent_orders(evidence), order)
+}
+
+pub proof fn the_sides_of_a_pair_sum_to_the_total(evidence: Evidence, a: Picture, b: Picture) {
+  require a != b, a < evidence.labels.size, b < evidence.labels.size
+  claim if outcome(evidence) returns found {
+    if found is :consistent(tally) { tally.before[a][b] + tally.before[b][a] == tally.total }
+  }
+
+  spec all = consistent_orders(evidence)
+  prove every order in all { is_before(order, a, b) != is_before(order, b, a) } by {
+    each_consistent_order_counts_once(evidence, order)
+    orders.one_is_before_the_other(order, a, b)
+  }
+
+  sides_add_up(all, a, b)
+}
+
+proof fn sides_add_up(all: [List<Int>], a: Int, b: Int) {
+  require every order in all { is_before(order, a, b) != is_before(order, b, a) }
+  claim all.count(order => is_before(order, a, b)) + all.count(order => is_before(order, b, a))
+    == all.size
+}
+
+pub proof fn definitely_means_in_every_order(evidence: Evidence, a: Picture, b: Picture) {
+  require a < evidence.labels.size, b < evidence.labels.size
+  claim if outcome(evidence) returns found {
+    if found is :consistent(tally) {
+      is_definitely_earlier(tally, a, b)
+        == every order in consistent_orders(evidence) { is_before(order, a, b) }
+    }
+  }
+}
+
+pub proof fn possible_means_in_some_order(evidence: Evidence, picture: Picture, position: Int) {
+  require picture < evidence.labels.size, 0 <= position < evidence.labels.size
+  claim if outcome(evidence) returns found {
+    if found is :consistent(tally) {
+      possible_positions(tally, picture).has(position)
+        == any order in consistent_orders(evidence) { order.get(position) == some(picture) }
+    }
+  }
+}
+
+// The harm to avoid: if the clues are all true, then nothing that's found goes against the order in
+// which the pictures were really taken, whatever that was.
+pub proof fn true_clues_never_mislead(evidence: Evidence, truth: List<Int>, i: Int, j: Int) {
+  require evidence.allows(truth), 0 <= i <= j < evidence.labels.size
+  claim if outcome(evidence) returns found {
+    found is :consistent(tally)
+      and possible_positions(tally, truth[i]).has(i)
+      and not is_definitely_earlier(tally, truth[j], truth[i])
+  }
+
+  each_consistent_order_counts_once(evidence, truth)
+  orders.allowed_sizes(evidence.constraints())
+  possible_means_in_some_order(evidence, truth[i], i)
+  definitely_means_in_every_order(evidence, truth[j], truth[i])
+  orders.never_before_an_earlier_one(truth, i, j)
+}
