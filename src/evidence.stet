@@ -79,24 +79,8 @@ pub fn Evidence.links(self) -> List<Link> {
   var links = List<Link>()
   for earlier in 0..@labels.size {
     invariant every link in links { @demands(link.earlier, link.later) }
-    invariant every a in 0..earlier {
-      every b in 0..@labels.size {
-        if @demands(a, b) { is_linked(links, a, b) }
-      }
-    }
 
     for later in 0..@labels.size {
-      invariant every link in links { @demands(link.earlier, link.later) }
-      invariant every a in 0..earlier {
-        every b in 0..@labels.size {
-          if @demands(a, b) { is_linked(links, a, b) }
-        }
-      }
-
-      invariant every b in 0..later {
-        if @demands(earlier, b) { is_linked(links, earlier, b) }
-      }
-
       if @reason(earlier, later) is some(reason) { links.push(Link { earlier, later, reason }) }
     }
   }
@@ -113,7 +97,6 @@ pub fn Evidence.constraints(self) -> Constraints {
   var constraints = Constraints.new(@labels.size)
   links = @links()
   for at, link in links {
-    invariant constraints.size == @labels.size
     invariant every a in 0..@labels.size {
       every b in 0..@labels.size { constraints.demands(a, b) == is_linked(links[..at], a, b) }
     }

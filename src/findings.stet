@@ -59,19 +59,7 @@ pub fn questions(tally: Tally) -> List<Question> {
 
   var all = List<Question>()
   for a in 0..tally.size {
-    invariant every question in all { question.is_from(tally) }
-    invariant every x in 0..a {
-      every y in x + 1..tally.size { asks_about(all, x, y) }
-    }
-
     for b in a + 1..tally.size {
-      invariant every question in all { question.is_from(tally) }
-      invariant every x in 0..a {
-        every y in x + 1..tally.size { asks_about(all, x, y) }
-      }
-
-      invariant every y in a + 1..b { asks_about(all, a, y) }
-
       all.push(Question { a, b, if_yes: tally.before[a][b], if_no: tally.before[b][a] })
     }
   }

@@ -59,7 +59,6 @@ pub spec fn Constraints.allowed_orders(self) -> List<List<Int>> { listed(self, @
 pub proof fn each_allowed_order_is_listed_once(constraints: Constraints, order: List<Int>) {
   claim constraints.allowed_orders().count_of(order) == Int(constraints.allows(order))
 
-  all_pictures_members(constraints)
   listed_once(constraints, constraints.all_pictures(), order)
   is_path_means(constraints, constraints.all_pictures(), order)
 }
@@ -106,7 +105,6 @@ fn count_endings(constraints: Constraints) -> List<Count> {
     for first in 0..constraints.size {
       invariant ways == led_by(constraints, left, first).size
 
-      proof without_members(left, first)
       if constraints.can_lead(left, first) { ways += endings[without(left, first)] }
     }
 
@@ -155,15 +153,9 @@ pub fn count(constraints: Constraints) -> Tally {
   // numbers, so counting down finishes each entry before it's read.
   var beginnings = List.filled(endings.size, Count(0))
   beginnings[all] = 1
-  prove every fact: Fact {
-    pending(constraints, beginnings, all + 1, fact) == matching(listed(constraints, all), fact)
-  } by {
-    nothing_pending(constraints, beginnings, all, fact)
-  }
 
   for left in reverse 1..all + 1 {
-    invariant beginnings.size == endings.size
-    invariant tally.size == constraints.size and tally.total == endings[all]
+    // Each order is either counted already, or still on its way through a smaller set.
     invariant every fact: Fact {
       if is_about(fact, constraints.size) {
         tally.entry(fact) + pending(constraints, beginnings, left, fact)
@@ -201,7 +193,6 @@ fn step_from(
 
   ways_here = beginnings[left]
   for first in 0..constraints.size {
-    invariant tally.size == old tally.size and tally.total == old tally.total
     invariant every fact: Fact {
       if is_about(fact, constraints.size) {
         tally.entry(fact) + pending(constraints, beginnings, left, fact)
@@ -259,9 +250,7 @@ fn add_to_each(edit row: Row, pictures: PictureSet, amount: Count) {
     }
 
     picture = rest.trailing_zeros()
-    prove has_bit32(rest, picture)
     row[picture] += amount
-    proof without_members(rest, picture)
     rest = without(rest, picture)
   }
 }

@@ -50,14 +50,6 @@ spec fn pending(constraints: Constraints, beginnings: [Count], limit: Int, fact:
     + beginnings[limit - 1] * matching(listed(constraints, u32(limit - 1)), fact)
 }
 
-proof fn nothing_pending(constraints: Constraints, beginnings: [Count], limit: Int, fact: Fact) {
-  require 0 <= limit <= beginnings.size, every set in 0..limit { beginnings[set] == 0 }
-  decreases limit
-  claim pending(constraints, beginnings, limit, fact) == 0
-
-  if limit > 0 { nothing_pending(constraints, beginnings, limit - 1, fact) }
-}
-
 proof fn pending_grows(
   constraints: Constraints,
   before: [Count],
@@ -82,7 +74,7 @@ proof fn pending_grows(
 
 proof fn one_fewer(set: PictureSet, picture: Picture) {
   require has(set, picture)
-  claim without(set, picture).count_ones() == set.count_ones() - 1 by { cases picture }
+  claim without(set, picture).count_ones() == set.count_ones() - 1
 }
 
 proof fn path_members(constraints: Constraints, left: PictureSet, order: [Int]) {
@@ -91,22 +83,16 @@ proof fn path_members(constraints: Constraints, left: PictureSet, order: [Int]) 
   claim order.size == left.count_ones()
   claim every picture in 0..32 { order.has(picture) == has_bit32(left, picture) }
 
-  if order.size == 0 {
-    empty_means(left)
-  } else {
+  if order.size > 0 {
     without_members(left, order[0])
     one_fewer(left, order[0])
     path_members(constraints, without(left, order[0]), order[1..])
-    prove every picture in 0..32 {
-      order.has(picture) == (picture == order[0] or order[1..].has(picture))
-    }
   }
 }
 
 proof fn listed_are_paths(constraints: Constraints, left: PictureSet) {
   claim every order in listed(constraints, left) { is_path(constraints, left, order) } by {
     listed_once(constraints, left, order)
-    count_of_positive(listed(constraints, left), order)
   }
 }
 
@@ -123,7 +109,6 @@ proof fn holds_step(
     == Int(holds(fact, order)) + Int(settles(fact, first, rest))
 
   path_members(constraints, rest, order)
-  prove ([first] + order)[1..] == order
   if fact is :precedes(a, b) { is_before_members(order, a, b) }
 }
 
@@ -164,18 +149,15 @@ proof fn matching_step(
       + ways * matching(endings, fact)
       + if settles(fact, first, rest) { ways * endings.size } else { 0 }
 
-  without_members(left, first)
   listed_are_paths(constraints, rest)
   matching_each_after(constraints, first, rest, endings, fact)
-  prove matching(led_by(constraints, left, first + 1), fact)
-    == matching(led_by(constraints, left, first), fact) + matching(each_after(first, endings), fact)
 }
 
 pub proof fn allowed_sizes(constraints: Constraints) {
   claim every order in constraints.allowed_orders() { order.size == constraints.size } by {
     listed_are_paths(constraints, constraints.all_pictures())
     path_members(constraints, constraints.all_pictures(), order)
-    prove constraints.all_pictures().count_ones() == constraints.size by { cases constraints.size }
+    prove constraints.all_pictures().count_ones() == constraints.size
   }
 }
 

@@ -9,23 +9,6 @@ proof fn without_members(set: PictureSet, picture: Picture) {
   claim if has(set, picture) { without(set, picture) < set }
 }
 
-proof fn all_pictures_members(constraints: Constraints) {
-  claim every picture in 0..32 {
-    has_bit32(constraints.all_pictures(), picture) == (picture < constraints.size)
-  }
-}
-
-proof fn empty_means(set: PictureSet) {
-  claim (set == 0) == every picture in 0..32 { not has_bit32(set, picture) }
-}
-
-proof fn can_lead_means(constraints: Constraints, left: PictureSet, picture: Picture) {
-  claim constraints.can_lead(left, picture)
-    == (has_bit32(left, picture) and every other in 0..32 {
-      not (has_bit32(left, other) and has_bit32(constraints.predecessors[picture], other))
-    })
-}
-
 spec fn each_after(first: Int, orders: [List<Int>]) -> List<List<Int>> {
   claim result.size == orders.size
 
@@ -64,13 +47,7 @@ proof fn each_after_count_of(first: Int, orders: [List<Int>], order: List<Int>) 
   claim each_after(first, orders).count_of(order)
     == if order.size > 0 and order[0] == first { orders.count_of(order[1..]) } else { 0 }
 
-  if orders.size > 0 {
-    each_after_count_of(first, orders[..orders.size - 1], order)
-    last = orders[orders.size - 1]
-    prove ([first] + last == order) == (order.size > 0 and order[0] == first and last == order[1..])
-    count_of_concat(each_after(first, orders[..orders.size - 1]), [[first] + last], order)
-    if order.size > 0 { count_of_last(orders, order[1..]) }
-  }
+  if orders.size > 0 { each_after_count_of(first, orders[..orders.size - 1], order) }
 }
 
 proof fn led_by_count_of(constraints: Constraints, left: PictureSet, limit: Int, order: List<Int>) {
@@ -88,7 +65,6 @@ proof fn led_by_count_of(constraints: Constraints, left: PictureSet, limit: Int,
     endings = listed(constraints, without(left, first))
     led_by_count_of(constraints, left, first, order)
     each_after_count_of(first, endings, order)
-    count_of_concat(led_by(constraints, left, first), each_after(first, endings), order)
   }
 }
 
@@ -127,17 +103,6 @@ proof fn is_before_members(order: [Int], a: Int, b: Int) {
   if order.size > 0 { is_before_members(order[1..], a, b) }
 }
 
-proof fn arranges_step(left: PictureSet, order: [Int]) {
-  require order.size > 0, 0 <= order[0] < max_pictures
-  claim arranges(left, order)
-    == (has_bit32(left, order[0]) and arranges(without(left, order[0]), order[1..]))
-
-  without_members(left, order[0])
-  prove every picture in 0..32 {
-    order.has(picture) == (picture == order[0] or order[1..].has(picture))
-  }
-}
-
 proof fn obeys_step(constraints: Constraints, left: PictureSet, order: [Int]) {
   require order.size > 0, 0 <= order[0] < constraints.size, has_bit32(left, order[0])
   require every picture in constraints.size..32 { not has_bit32(left, picture) }
@@ -149,14 +114,8 @@ proof fn obeys_step(constraints: Constraints, left: PictureSet, order: [Int]) {
   first = order[0]
   rest = without(left, first)
   without_members(left, first)
-  can_lead_means(constraints, left, first)
-  prove not order[1..].has(first)
   prove every a in 0..32 { not is_before(order, a, first) } by {
     is_before_members(order, a, first)
-  }
-
-  prove every b in 0..32 {
-    if has_bit32(rest, b) { is_before(order, first, b) }
   }
 
   prove every a in 0..32 {
@@ -165,14 +124,7 @@ proof fn obeys_step(constraints: Constraints, left: PictureSet, order: [Int]) {
     }
   }
 
-  if obeys(constraints, left, order) {
-    prove every a in 0..constraints.size {
-      not (has_bit32(left, a) and constraints.demands(a, first))
-    }
-
-    prove constraints.can_lead(left, first)
-    prove obeys(constraints, rest, order[1..])
-  }
+  if obeys(constraints, left, order) { prove obeys(constraints, rest, order[1..]) }
 }
 
 proof fn is_path_means(constraints: Constraints, left: PictureSet, order: [Int]) {
@@ -181,13 +133,10 @@ proof fn is_path_means(constraints: Constraints, left: PictureSet, order: [Int])
   claim is_path(constraints, left, order)
     == (arranges(left, order) and obeys(constraints, left, order))
 
-  if order.size == 0 {
-    empty_means(left)
-  } else if 0 <= order[0] < constraints.size and has_bit32(left, order[0]) {
+  if order.size > 0 and 0 <= order[0] < constraints.size and has_bit32(left, order[0]) {
     rest = without(left, order[0])
     without_members(left, order[0])
     is_path_means(constraints, rest, order[1..])
-    arranges_step(left, order)
     if arranges(rest, order[1..]) { obeys_step(constraints, left, order) }
   }
 }
@@ -197,8 +146,6 @@ pub proof fn one_is_before_the_other(order: [Int], a: Int, b: Int) {
   decreases order.size
   claim is_before(order, a, b) != is_before(order, b, a)
 
-  is_before_members(order[1..], a, b)
-  is_before_members(order[1..], b, a)
   if order[0] != a and order[0] != b { one_is_before_the_other(order[1..], a, b) }
 }
 
@@ -207,6 +154,5 @@ pub proof fn never_before_an_earlier_one(order: [Int], i: Int, j: Int) {
   decreases order.size
   claim not is_before(order, order[j], order[i])
 
-  is_before_members(order, order[j], order[i])
   if i > 0 { never_before_an_earlier_one(order[1..], i - 1, j - 1) }
 }

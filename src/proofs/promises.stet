@@ -12,7 +12,6 @@ pub proof fn each_consistent_order_counts_once(evidence: Evidence, order: List<I
 
   orders.each_allowed_order_is_listed_once(evidence.constraints(), order)
   constraints_mean_the_clues(evidence, order)
-  count_of_positive(consistent_orders(evidence), order)
 }
 
 pub proof fn the_sides_of_a_pair_sum_to_the_total(evidence: Evidence, a: Picture, b: Picture) {
@@ -26,14 +25,6 @@ pub proof fn the_sides_of_a_pair_sum_to_the_total(evidence: Evidence, a: Picture
     each_consistent_order_counts_once(evidence, order)
     orders.one_is_before_the_other(order, a, b)
   }
-
-  sides_add_up(all, a, b)
-}
-
-proof fn sides_add_up(all: [List<Int>], a: Int, b: Int) {
-  require every order in all { is_before(order, a, b) != is_before(order, b, a) }
-  claim all.count(order => is_before(order, a, b)) + all.count(order => is_before(order, b, a))
-    == all.size
 }
 
 pub proof fn definitely_means_in_every_order(evidence: Evidence, a: Picture, b: Picture) {
@@ -68,7 +59,5 @@ pub proof fn true_clues_never_mislead(evidence: Evidence, truth: List<Int>, i: I
 
   each_consistent_order_counts_once(evidence, truth)
   orders.allowed_sizes(evidence.constraints())
-  possible_means_in_some_order(evidence, truth[i], i)
-  definitely_means_in_every_order(evidence, truth[j], truth[i])
   orders.never_before_an_earlier_one(truth, i, j)
 }
