@@ -48,7 +48,9 @@ fn expect_report(output: Str, orders: [List<Int>]) {
   expect row(output, "4 pictures,")[4] == "{orders.size}"
   for a in 0..4 {
     strip = List.filled_by(4, at => if orders.any(order => order[at] == a) { "#" } else { "." })
-    expect row(output, "p{a} ").last() == strip.join("")
+    positions = Set.of(orders.map(order => model.position(order, a) + 1)).keys().sorted()
+    range = if positions.size == 1 { "" } else { " to {positions[0] + positions.size - 1}" }
+    expect row(output, "p{a} ").join(" ") == "p{a} {positions[0]}{range} {strip.join("")}"
     for b in a + 1..4 {
       a_first = orders.count(order => model.is_before(order, a, b))
       b_first = orders.count(order => model.is_before(order, b, a))
@@ -59,6 +61,21 @@ fn expect_report(output: Str, orders: [List<Int>]) {
         (0, _) => "p{b} is definitely earlier"
         else => "open"
       }
+    }
+  }
+}
+
+fn expect_advice(output: Str, orders: [List<Int>]) {
+  expect output.contains("Nothing is left to research") == (orders.size == 1)
+  if orders.size == 1 { return }
+  question = row(output, "Research next:")
+  (a, b) = (Int(question[3][1] - '0'), Int(question[6][1] - '0'))
+  if_yes = orders.count(order => model.is_before(order, a, b))
+  expect row(output, "Yes")[3] == "{if_yes}" and row(output, "No ")[3] == "{orders.size - if_yes}"
+  for x in 0..4 {
+    for y in 0..4 {
+      other = orders.count(order => model.is_before(order, x, y))
+      expect (orders.size - 2 * if_yes).abs() <= (orders.size - 2 * other).abs()
     }
   }
 }
@@ -89,6 +106,8 @@ test "what's printed matches the model" (
     expect result.stderr == ""
     expect result.exit_code == if orders.is_empty() { 1 } else { 0 }
     expect result.stdout.contains("\nLoop: ") == orders.is_empty()
-    if not orders.is_empty() { expect_report(result.stdout, orders) }
+    if orders.is_empty() { return }
+    expect_report(result.stdout, orders)
+    expect_advice(result.stdout, orders)
   })
 }
