@@ -12,3 +12,15 @@
 4. For any pair, the counts of the two orderings sum exactly to the total.
 5. A position is listed for a picture exactly when some consistent order puts it there.
 6. The pair to research next is still open, and no other pair is sure to narrow the orders more.
+
+## Other rules
+- A share is rounded to a tenth of a percent, with ties to even. Only a certainty is shown as 0% or 100%, and what would round to those is shown as <0.1% or >99.9%.
+- Positions are listed by each picture's earliest position, and then its latest. Pairs are listed in the order of the `picture` lines, and of equally useful pairs the first is suggested.
+- A picture may have several dates, which all apply. Two that don't overlap are shown as a loop of that one picture.
+- The loops that are shown share no step, and come shortest first. Each step quotes one clue, or one pair of dates, even if others say the same. So mending a loop can bring another to light.
+- Keywords, months and names match in any case, but a fada counts: `cé` isn't `ce`. A month may be cut to three letters. A year has four digits.
+- A month is never written as a number, since `1910-12` could mean a month or three years.
+- A name can't contain a colon or start with `#`. A `#` starts a comment only at the start of a line.
+- A clue may come before the `picture` lines that it names. A repeated clue is allowed, and a repeated picture isn't.
+- A file with no pictures is refused.
+- The file is UTF-8, with or without a byte order mark, and its lines may end in LF, CR LF or CR. Control characters in it are never printed.
