@@ -23,4 +23,5 @@
 - A name can't contain a colon or start with `#`. A `#` starts a comment only at the start of a line.
 - A clue may come before the `picture` lines that it names. A repeated clue is allowed, and a repeated picture isn't.
 - A file with no pictures is refused.
-- The file is UTF-8, with or without a byte order mark, and its lines may end in LF, CR LF or CR. Control characters in it are never printed.
+- The file is UTF-8, with or without a byte order mark, and control characters in it are never printed.
+- A line may end in LF, CR LF, CR, a vertical tab, a form feed, U+001C to U+001E, U+0085, U+2028 or U+2029. Each of those ends a comment or a note, and counts as one line in the line numbers, even if an editor doesn't show it as one.

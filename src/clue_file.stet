@@ -82,9 +82,24 @@ fn Builder.add(edit self, statement: Statement, source: Source) {
   }
 }
 
-// A CR by itself ends a line too, or a comment or a note could swallow the clues after it.
+// Whatever an editor may show as the end of a line has to end it here too, or a comment or a note
+// could swallow the clue after it. CR LF comes before CR, so that it ends just one line.
+const other_line_endings: List<Text> = [
+  "\r\n",
+  "\r",
+  "\u{b}",   // A vertical tab, which is a word processor's line break.
+  "\u{c}",   // A form feed.
+  "\u{1c}",  // The file, group and record separators.
+  "\u{1d}",
+  "\u{1e}",
+  "\u{85}",  // Unicode's next line, line separator and paragraph separator.
+  "\u{2028}",
+  "\u{2029}",
+]
+
 fn split_lines(file: [u8]) -> List<List<u8>> {
-  plain = (file.strip_prefix("\u{feff}") else file).replace("\r\n", "\n").replace("\r", "\n")
+  var plain = copy (file.strip_prefix("\u{feff}") else file)
+  for ending in other_line_endings { plain = plain.replace(ending, "\n") }
   plain.split('\n').map(line => copy line)
 }
 

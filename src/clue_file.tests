@@ -36,10 +36,28 @@ test "a picture may be named by a number or a keyword" {
   expect pairs_in(file) == [(0, 1), (2, 1)]
 }
 
+// Written out apart from the program's list, so that one slip can't change both.
+fn ends_a_line(c: Char) -> Bool { Int(c) is 10..=13 | 28..=30 | 133 | 8232 | 8233 }
+
 test "no line ending hides a clue" {
-  lines = ["\u{feff}picture a: note", "picture b", "# comment", "a before b"]
-  evidence = parse(lines.join(each("\n", "\r\n", "\r")))
-  expect evidence.sequences.map(clue => clue.source.line_number) == [4]
+  lines = ["\u{feff}picture a: note", "picture b", "# comment", "a before b: note", "", "b after a"]
+  ending = each("\n", "\r\n", "\r", "\u{b}", "\u{c}", "\u{85}", "\u{2028}", "\u{2029}", "\u{1e}")
+  expect parse(lines.join(ending)).sequences.map(clue => clue.source.line_number) == [4, 6]
+}
+
+test "a comment or a note runs to the next line ending, and no other character ends it" {
+  start = each("# note", "picture c: note", "a dated 1900: note")
+  for code in range_of_codes(0, 0x180) + range_of_codes(0x2000, 0x2070) + [0xfeff, 0x12028] {
+    c = Char.of(u32(code)) else panic("these are all characters")
+    expect pairs_in("picture a\npicture b\n{start}{c}a before b").size == Int(ends_a_line(c))
+  }
+}
+
+fn range_of_codes(start: Int, end: Int) -> List<Int> { List.filled_by(end - start, i => start + i) }
+
+test "bytes that aren't UTF-8 can't hide a clue in a comment" {
+  // 0x85 by itself is how an 8-bit file would write U+0085.
+  expect mistakes_in(concat(["picture a\n# note", [0x85], "a before a"])) == [(2, :not_utf8)]
 }
 
 test "a line that isn't understood is a mistake" {
@@ -78,7 +96,7 @@ test "after any damage, each line that isn't blank or a comment is used, or the 
     return
   }
 
-  lines = file.utf8_lossy().split_in(ascii_set("\r\n")).map(line => copy line.trim())
+  lines = unicode.split_where(file.utf8_lossy(), ends_a_line).map(line => copy line.trim())
   expect evidence.labels.size + evidence.sequences.size + evidence.datings.size
     == lines.count(line => not line.is_empty() and not line.starts_with("#"))
 }
