@@ -37,7 +37,9 @@ type Statement = picture(Label) | sequence(earlier: Text, later: Text) | dating(
 
 fn parse_statement(text: Str) -> Statement {
   (head, note) = text.cut(':')
-  words = head.words().list()
+
+  // Words are trimmed as lines are, or a no-break space could hide the # at the start of a name.
+  words = head.words().map(word => unicode.trim(word)).filter(word => not word.is_empty())
   if words.size < 2 { fail Problem.not_understood }
   if words.size == 2 and words[0].equals_no_case_ascii("picture") {
     // Otherwise the clues that began with this name would be taken for comments.

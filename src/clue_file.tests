@@ -60,6 +60,14 @@ test "bytes that aren't UTF-8 can't hide a clue in a comment" {
   expect mistakes_in(concat(["picture a\n# note", [0x85], "a before a"])) == [(2, :not_utf8)]
 }
 
+test "a space of any kind can't disguise a name that starts with #, or stand for a name" {
+  space = each("\u{a0}", "\u{2003}", "\u{3000}")
+  expect mistakes_in("picture a\npicture {space}#b\n{space}#b before a")
+    == [(2, :name_starts_comment)]
+  expect mistakes_in("picture {space}: a note") == [(1, :not_understood)]
+  expect pairs_in("picture a\npicture Main{space}St\nMain{space}St {space}before a") == [(1, 0)]
+}
+
 test "a line that isn't understood is a mistake" {
   line =
     each("a", "a before", "a befor b", "a before b a", "a before b # why", "picture c d", ": a")
