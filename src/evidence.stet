@@ -33,6 +33,22 @@ pub spec fn Evidence.demands(self, a: Int, b: Int) -> Bool {
   }
 }
 
+// True if the link's lines are clues, about its two pictures, that put them that way round.
+pub spec fn Evidence.supports(self, link: Link) -> Bool {
+  match link.reason {
+    :stated(source) => any clue in @sequences {
+      clue.source == source and clue.earlier == link.earlier and clue.later == link.later
+    }
+    :dated(earlier, later) => any one in @datings {
+      one.source == earlier and one.picture == link.earlier and any other in @datings {
+        other.source == later
+          and other.picture == link.later
+          and one.period.last < other.period.first
+      }
+    }
+  }
+}
+
 // True if `order` has each picture once, and goes against no clue and no date.
 pub spec fn Evidence.allows(self, order: [Int]) -> Bool {
   is_order(@labels.size, order)
@@ -52,6 +68,7 @@ pub proof fn constraints_mean_the_clues(evidence: Evidence, order: List<Int>) {
 // A picture with two dates that can't both be true is earlier than itself, which is a loop.
 fn Evidence.reason(self, earlier: Picture, later: Picture) -> Reason? {
   claim (result is not none) == @demands(earlier, later)
+  claim if result is some(reason) { @supports(Link { earlier, later, reason }) }
 
   if @sequences.first_where(clue => clue.earlier == earlier and clue.later == later) is some(clue) {
     return :stated(clue.source)
@@ -67,9 +84,19 @@ pub spec fn is_linked(links: [Link], a: Int, b: Int) -> Bool {
   any link in links { link.earlier == a and link.later == b }
 }
 
+pub spec fn one_for_each_pair(links: [Link]) -> Bool {
+  every one in links {
+    every other in links {
+      if one.earlier == other.earlier and one.later == other.later { one == other }
+    }
+  }
+}
+
 // One link for each pair that has any, however many clues repeat it.
 pub fn Evidence.links(self) -> List<Link> {
   claim every link in result { @demands(link.earlier, link.later) }
+  claim every link in result { @supports(link) }
+  claim one_for_each_pair(result)
   claim every a in 0..@labels.size {
     every b in 0..@labels.size {
       if @demands(a, b) { is_linked(result, a, b) }
@@ -79,6 +106,8 @@ pub fn Evidence.links(self) -> List<Link> {
   var links = List<Link>()
   for earlier in 0..@labels.size {
     invariant every link in links { @demands(link.earlier, link.later) }
+    invariant every link in links { @supports(link) }
+    invariant every link in links { @reason(link.earlier, link.later) == some(link.reason) }
 
     for later in 0..@labels.size {
       if @reason(earlier, later) is some(reason) { links.push(Link { earlier, later, reason }) }

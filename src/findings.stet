@@ -11,6 +11,9 @@ pub type Outcome = consistent(Tally) | contradictory(Loops)
 pub fn outcome(evidence: Evidence) -> Outcome {
   claim (result is :contradictory(_)) == (evidence.constraints().allowed_orders().size == 0)
   claim if result is :consistent(tally) { tally.describes(evidence.constraints()) }
+  claim if result is :contradictory(shown) {
+    every found in shown { found.is_backed_by(evidence) }
+  }
 
   tally = orders.count(evidence.constraints())
   if tally.total > 0 { :consistent(tally) } else { :contradictory(loops.find(evidence)) }

@@ -1,6 +1,6 @@
 // Explains why no order fits the clues.
 import graph { Graph }
-import ./evidence { Evidence, Link }
+import ./evidence { Evidence, Link, is_linked, one_for_each_pair }
 import ./orders { PictureCount }
 
 // Links that lead from a picture back to itself.
@@ -8,7 +8,18 @@ pub data Loop { links: List<Link> }
   where links.size > 0 and links[links.size - 1].later == links[0].earlier,
     every i in 1..links.size { links[i - 1].later == links[i].earlier }
 
+// True if the clues demand each step, and the lines that it quotes are the ones that demand it.
+pub spec fn Loop.is_backed_by(self, evidence: Evidence) -> Bool {
+  every link in @links {
+    evidence.demands(link.earlier, link.later) and evidence.supports(link)
+  }
+}
+
 fn shortest_loop(size: PictureCount, links: [Link]) -> Loop? {
+  claim if result is some(found) {
+    every link in found.links { links.has(link) }
+  }
+
   network = Graph.from_edges(size, links.map(link => (Int(link.earlier), Int(link.later))))
     else panic("links join pictures that exist")
   paths = List.filled_by(size, start => network.shortest_path(start, end => end == start))
@@ -24,8 +35,25 @@ fn shortest_loop(size: PictureCount, links: [Link]) -> Loop? {
 // Returns loops that share no link, shortest first, until the links that are left have none. One
 // wrong clue can lie on millions of loops, and this shows it just once.
 pub fn find(evidence: Evidence) -> List<Loop> {
+  claim every found in result { found.is_backed_by(evidence) }
+  claim every j in 0..result.size {
+    every i in 0..j {
+      every link in result[i].links { not is_linked(result[j].links, link.earlier, link.later) }
+    }
+  }
+
   var links = evidence.links(), loops = List<Loop>()
   while shortest_loop(evidence.labels.size, links) is some(found) {
+    invariant every link in links {
+      evidence.demands(link.earlier, link.later) and evidence.supports(link)
+    }
+
+    invariant one_for_each_pair(links)
+    invariant every shown in loops { shown.is_backed_by(evidence) }
+    invariant every shown in loops {
+      every link in shown.links { not is_linked(links, link.earlier, link.later) }
+    }
+
     links.retain(link => not found.links.has(link))
     loops.push(found)
   }
