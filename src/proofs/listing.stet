@@ -156,3 +156,21 @@ pub proof fn never_before_an_earlier_one(order: [Int], i: Int, j: Int) {
 
   if i > 0 { never_before_an_earlier_one(order[1..], i - 1, j - 1) }
 }
+
+pub proof fn before_is_transitive(order: [Int], a: Int, b: Int, c: Int) {
+  require has_no_repeats(order), is_before(order, a, b), is_before(order, b, c)
+  decreases order.size
+  claim is_before(order, a, c)
+
+  is_before_members(order, a, b)
+  is_before_members(order[1..], b, c)
+  if order[0] != a { before_is_transitive(order[1..], a, b, c) }
+}
+
+pub proof fn never_before_itself(order: [Int], a: Int) {
+  require has_no_repeats(order)
+  decreases order.size
+  claim not is_before(order, a, a)
+
+  if order.size > 0 { never_before_itself(order[1..], a) }
+}

@@ -61,3 +61,36 @@ pub proof fn true_clues_never_mislead(evidence: Evidence, truth: List<Int>, i: I
   orders.allowed_sizes(evidence.constraints())
   orders.never_before_an_earlier_one(truth, i, j)
 }
+
+// The harm to avoid: sending a volunteer to look for a mistake among lines that are all right.
+// However the pictures were really taken, each loop has a step that goes against it.
+pub proof fn each_loop_has_a_wrong_step(found: Loop, truth: List<Int>) {
+  require orders.has_no_repeats(truth)
+  claim any link in found.links { not is_before(truth, link.earlier, link.later) }
+
+  if every link in found.links { is_before(truth, link.earlier, link.later) } {
+    true_steps_lead_on(found, truth, found.links.size - 1)
+    orders.never_before_itself(truth, found.links[0].earlier)
+  }
+}
+
+// A loop's own lines are the whole contradiction: no order fits any clues that include them.
+pub proof fn the_quoted_clues_allow_no_order(found: Loop, quoted: Evidence, order: List<Int>) {
+  require every link in found.links { quoted.supports(link) }
+  claim not quoted.allows(order)
+
+  if orders.has_no_repeats(order) { each_loop_has_a_wrong_step(found, order) }
+}
+
+proof fn true_steps_lead_on(found: Loop, truth: List<Int>, last: Int) {
+  require orders.has_no_repeats(truth), 0 <= last < found.links.size
+  require every link in found.links { is_before(truth, link.earlier, link.later) }
+  decreases last
+  claim is_before(truth, found.links[0].earlier, found.links[last].later)
+
+  if last > 0 {
+    step = found.links[last]
+    true_steps_lead_on(found, truth, last - 1)
+    orders.before_is_transitive(truth, found.links[0].earlier, step.earlier, step.later)
+  }
+}
