@@ -53,6 +53,16 @@ pub spec fn asks_about(questions: [Question], a: Int, b: Int) -> Bool {
   any question in questions { question.a == a and question.b == b }
 }
 
+// True if the questions follow the pictures' numbers, so that no pair comes twice.
+pub spec fn are_in_order(questions: [Question]) -> Bool {
+  every j in 0..questions.size {
+    every i in 0..j {
+      questions[i].a < questions[j].a
+        or questions[i].a == questions[j].a and questions[i].b < questions[j].b
+    }
+  }
+}
+
 // One question for each pair, in the order of the pictures' numbers.
 pub fn questions(tally: Tally) -> List<Question> {
   claim every question in result { question.is_from(tally) }
@@ -60,14 +70,33 @@ pub fn questions(tally: Tally) -> List<Question> {
     every b in a + 1..tally.size { asks_about(result, a, b) }
   }
 
+  claim are_in_order(result)
+
   var all = List<Question>()
   for a in 0..tally.size {
+    invariant are_in_order(all) and every question in all { question.a < a }
+
     for b in a + 1..tally.size {
+      invariant are_in_order(all)
+      invariant every question in all { question.a < a or question.a == a and question.b < b }
+
       all.push(Question { a, b, if_yes: tally.before[a][b], if_no: tally.before[b][a] })
     }
   }
 
   all
+}
+
+// True if both answers to "was `a` taken before `b`?" are possible, and no question about another
+// pair leaves fewer orders after its less helpful answer.
+pub spec fn is_most_useful(tally: Tally, a: Picture, b: Picture) -> Bool {
+  tally.before[a][b] > 0 and tally.before[b][a] > 0 and every x in 0..tally.size {
+    every y in x + 1..tally.size {
+      if tally.before[x][y] > 0 and tally.before[y][x] > 0 {
+        max(tally.before[a][b], tally.before[b][a]) <= max(tally.before[x][y], tally.before[y][x])
+      }
+    }
+  }
 }
 
 // The open questions that leave the fewest orders after their less helpful answer. There's more
@@ -83,6 +112,13 @@ pub fn best_questions(tally: Tally) -> List<Question> {
       }
     }
   }
+
+  // Each pair that ties for the best is there just once, so the size says how many there are.
+  claim every a in 0..tally.size {
+    every b in a + 1..tally.size { asks_about(result, a, b) == is_most_useful(tally, a, b) }
+  }
+
+  claim are_in_order(result)
 
   open = questions(tally).filter(question => question.is_open())
   best = open.min_by(question => question.most_left()) else return []

@@ -79,6 +79,17 @@ fn pair_table(evidence: Evidence, tally: Tally) -> Text {
 }
 
 fn advice(evidence: Evidence, tally: Tally) -> Text {
+  // The last line counts the best pairs besides the one that's asked about, if there are any.
+  claim if findings.best_questions(tally) returns all_best {
+    if all_best.size == 1 { result.ends_with(").\n") }
+  }
+
+  claim if findings.best_questions(tally) returns all_best {
+    if all_best.size > 1 {
+      result.ends_with("  {(all_best.size - 1).with_noun("other pair")} would be just as useful.\n")
+    }
+  }
+
   questions = findings.best_questions(tally)
   best = questions.first() else return "Nothing is left to research: the clues settle the order.\n"
   var text = "Research next: was {name(evidence, best.a)} taken before {name(evidence, best.b)}?\n"

@@ -49,6 +49,13 @@ test "a single picture has no pairs" {
     """
 }
 
+test "the advice counts the other pairs that are just as useful, if there are any" {
+  three = "picture a\npicture b\npicture c\n"
+  expect report_on(three + "a before b\na before c").ends_with("No would leave 1 order (50.0%).\n")
+  expect report_on(three).ends_with("\n  2 other pairs would be just as useful.\n")
+  expect report_on(three + "picture d").ends_with("\n  5 other pairs would be just as useful.\n")
+}
+
 test "a pair that only one order disputes stays open" {
   // There are two chains of eight, and just one order has the whole of the second one first.
   var file = "picture x\npicture y\nx before a0\n"

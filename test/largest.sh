@@ -15,6 +15,7 @@ half=310,224,200,866,619,719,680,000
 expect_lines 1 '^24 pictures, 0 clues, 620,448,401,733,239,439,360,000 orders possible'
 expect_lines 24 ' 1 to 24 '
 expect_lines 276 " $half +50.0% +$half +50.0% +open"
+expect_lines 1 '^  275 other pairs would be just as useful'
 
 # Two chains of 12 can be merged in C(24, 12) ways, however often the clues are repeated.
 {
