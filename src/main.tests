@@ -1,6 +1,7 @@
 // These tests run the real main on a simulated machine.
 import server/scenarios { CommandResult, run_command, start_command }
 import ./model
+import ./model_report
 
 fn with_tool(scene: fn()) {
   scenarios.run(main, autostart: false, files: [("clues", "picture a\npicture b\n")], scene)
@@ -38,46 +39,41 @@ test "a reader that goes away ends the tool with 141" with scenarios {
   })
 }
 
-// The words of the first line that starts with these.
-fn row(output: Str, start: Str) -> List<Text> {
-  rows = output.lines().map(line => line.words().map(word => copy word))
-  rows.first_where(words => words.join(" ").starts_with(start)) else panic("no row for {start}")
-}
+// A clue about pictures that are called p0, p1 and so on. Its years are counted from 1900.
+type Clue = before(Int, Int) | after(Int, Int) | dated(picture: Int, first: Int, last: Int)
 
-fn expect_report(output: Str, orders: [List<Int>]) {
-  expect row(output, "4 pictures,")[4] == "{orders.size}"
-  for a in 0..4 {
-    strip = List.filled_by(4, at => if orders.any(order => order[at] == a) { "#" } else { "." })
-    positions = Set.of(orders.map(order => model.position(order, a) + 1)).keys().sorted()
-    range = if positions.size == 1 { "" } else { " to {positions[0] + positions.size - 1}" }
-    expect row(output, "p{a} ").join(" ") == "p{a} {positions[0]}{range} {strip.join("")}"
-    for b in a + 1..4 {
-      a_first = orders.count(order => model.is_before(order, a, b))
-      b_first = orders.count(order => model.is_before(order, b, a))
-      cells = row(output, "p{a} p{b} ")
-      expect cells[2] == "{a_first}" and cells[4] == "{b_first}"
-      expect cells[6..].join(" ") == match (a_first, b_first) {
-        (_, 0) => "p{a} is definitely earlier"
-        (0, _) => "p{b} is definitely earlier"
-        else => "open"
-      }
-    }
+fn Clue.line(self) -> Text {
+  match self {
+    :before(a, b) => "p{a} before p{b}"
+    :after(a, b) => "p{a} after p{b}"
+    :dated(picture, first, last) => "p{picture} dated {1900 + first} to {1900 + last}"
   }
 }
 
-fn expect_advice(output: Str, orders: [List<Int>]) {
-  expect output.contains("Nothing is left to research") == (orders.size == 1)
-  if orders.size == 1 { return }
-  question = row(output, "Research next:")
-  (a, b) = (Int(question[3][1] - '0'), Int(question[6][1] - '0'))
-  if_yes = orders.count(order => model.is_before(order, a, b))
-  expect row(output, "Yes")[3] == "{if_yes}" and row(output, "No ")[3] == "{orders.size - if_yes}"
-  for x in 0..4 {
-    for y in 0..4 {
-      other = orders.count(order => model.is_before(order, x, y))
-      expect (orders.size - 2 * if_yes).abs() <= (orders.size - 2 * other).abs()
+fn orders_that_fit(size: Size, clues: [Clue]) -> List<List<Int>> {
+  var pairs = List<(Int, Int)>(), spans = List<(Int, Int, Int)>()
+  for clue in clues {
+    match clue {
+      :before(a, b) => pairs.push((a, b))
+      :after(a, b) => pairs.push((b, a))
+      :dated(picture, first, last) => spans.push((picture, first, last))
     }
   }
+
+  model.consistent_orders(size, pairs).filter(order => model.can_be_dated(order, spans))
+}
+
+// Runs the command on these clues, and compares what it prints with the model.
+fn expect_model(size: Size, clues: [Clue]) {
+  lines = List.filled_by(size, i => "picture p{i}") + clues.map(clue => clue.line())
+  orders = orders_that_fit(size, clues)
+  result = run_command("", input: lines.join("\n"))
+  printed = result.stdout.lines().map(line => line.words().list().join(" "))
+  expect result.stderr == ""
+  expect result.exit_code == if orders.is_empty() { 1 } else { 0 }
+  expect result.stdout.contains("\nLoop: ") == orders.is_empty()
+  if orders.is_empty() { return }
+  expect printed == model_report.lines(size, clues.size, orders)
 }
 
 type Few = Int where 0 <= it < 4
@@ -86,28 +82,35 @@ test "what's printed matches the model" (
   stated: List<(Few, Few, Bool)>,
   dated: List<(Few, Few, Few)>,
 ) with scenarios {
-  var input = "picture p0\npicture p1\npicture p2\npicture p3\n"
-  var pairs = List<(Int, Int)>(), spans = List<(Int, Int, Int)>()
-
   // More clues than these nearly always contradict each other.
+  var clues = List<Clue>()
   for (a, b, is_turned) in stated.first_items(3) {
-    input += if is_turned { "p{b} after p{a}\n" } else { "p{a} before p{b}\n" }
-    pairs.push((a, b))
+    clues.push(if is_turned { :after(b, a) } else { :before(a, b) })
   }
 
   for (picture, first, length) in dated.first_items(3) {
-    input += "p{picture} dated {1900 + first} to {1900 + first + length}\n"
-    spans.push((picture, first, first + length))
+    clues.push(:dated(picture, first, first + length))
   }
 
-  orders = model.consistent_orders(4, pairs).filter(order => model.can_be_dated(order, spans))
-  with_tool(() => {
-    result = run_command("", input: input)
-    expect result.stderr == ""
-    expect result.exit_code == if orders.is_empty() { 1 } else { 0 }
-    expect result.stdout.contains("\nLoop: ") == orders.is_empty()
-    if orders.is_empty() { return }
-    expect_report(result.stdout, orders)
-    expect_advice(result.stdout, orders)
-  })
+  with_tool(() => expect_model(4, clues))
+}
+
+type UpToSix = Int where 1 <= it <= 6
+type Draws = List<(u8, u8, Few)> where it.size <= 8
+
+test "true clues about one to six pictures give the model's report" (size: UpToSix, draws: Draws)
+    with scenarios {
+  // The pictures were really taken in this order, one a year.
+  truth = [4, 1, 5, 0, 3, 2].filter(picture => picture < size)
+  var clues = List<Clue>()
+  for (one, other, kind) in draws {
+    (i, j) = (min(Int(one) % size, Int(other) % size), max(Int(one) % size, Int(other) % size))
+    clues.push(match kind {
+      0 if i < j => :before(truth[i], truth[j])
+      1 if i < j => :after(truth[j], truth[i])
+      else => :dated(truth[(i + j) / 2], i, j)
+    })
+  }
+
+  with_tool(() => expect_model(size, clues))
 }
