@@ -63,6 +63,56 @@ fn orders_that_fit(size: Size, clues: [Clue]) -> List<List<Int>> {
   model.consistent_orders(size, pairs).filter(order => model.can_be_dated(order, spans))
 }
 
+// The pair that these clues put in order by themselves, if they're one sequence or two dates.
+fn step_from(quoted: [Clue]) -> (Int, Int)? {
+  match quoted {
+    [:before(a, b)] => (a, b)
+    [:after(a, b)] => (b, a)
+    [:dated(a, _, last), :dated(b, first, _)] if last < first => (a, b)
+    else => none
+  }
+}
+
+// Reads a printed loop back, checks it against the clues, and returns its steps.
+fn checked_loop(printed: Str, size: Size, clues: [Clue]) -> List<(Int, Int)> {
+  lines = printed.lines()
+  var headings = List<Text>(), quotes = List<List<Clue>>()
+  for line in lines[1..] {
+    if line.strip_prefix("    line ") is some(quote) {
+      (number, text) = quote.cut_text(": ")
+      clue = clues[(number.to_int() else panic("a quote has a number")) - size - 1]
+      expect (text else "") == clue.line()
+      quotes[quotes.size - 1].push(clue)
+    } else {
+      headings.push(line.trim().cut(',').0)
+      quotes.push([])
+    }
+  }
+
+  steps = quotes.map(quoted => step_from(quoted) else panic("these lines don't demand a step"))
+  expect headings == steps.map(((a, b)) => "p{a} is before p{b}")
+  expect lines[0] == "Loop: " + steps.map(((a, _)) => "p{a} -> ").join("") + "p{steps[0].0}"
+  for i, step in steps { expect step.1 == steps[(i + 1) % steps.size].0 }
+  expect orders_that_fit(size, quotes.flat_map(quoted => quoted)).is_empty()
+  steps
+}
+
+fn expect_loops(output: Str, size: Size, clues: [Clue]) {
+  paragraphs = output.split_text("\n\n").list()
+  loops = paragraphs[1..paragraphs.size - 1].map(printed => checked_loop(printed, size, clues))
+  shown = loops.flat_map(steps => steps)
+  expect loops.map(steps => steps.size).is_sorted()
+  expect Set.of(shown).size == shown.size
+
+  // No contradiction is left among the steps that aren't shown.
+  var demanded = clues.filter_map(clue => step_from([clue]))
+  for one in clues {
+    demanded += clues.filter_map(other => step_from([one, other]))
+  }
+
+  expect not model.consistent_orders(size, demanded.filter(step => not shown.has(step))).is_empty()
+}
+
 // Runs the command on these clues, and compares what it prints with the model.
 fn expect_model(size: Size, clues: [Clue]) {
   lines = List.filled_by(size, i => "picture p{i}") + clues.map(clue => clue.line())
@@ -72,8 +122,11 @@ fn expect_model(size: Size, clues: [Clue]) {
   expect result.stderr == ""
   expect result.exit_code == if orders.is_empty() { 1 } else { 0 }
   expect result.stdout.contains("\nLoop: ") == orders.is_empty()
-  if orders.is_empty() { return }
-  expect printed == model_report.lines(size, clues.size, orders)
+  if orders.is_empty() {
+    expect_loops(result.stdout, size, clues)
+  } else {
+    expect printed == model_report.lines(size, clues.size, orders)
+  }
 }
 
 type Few = Int where 0 <= it < 4
@@ -113,4 +166,17 @@ test "true clues about one to six pictures give the model's report" (size: UpToS
   }
 
   with_tool(() => expect_model(size, clues))
+}
+
+type ManyClues = List<(Few, Few, Few)> where 4 <= it.size <= 16
+
+test "the loops that are printed for many clues and dates quote the right lines" (draws: ManyClues)
+    with scenarios {
+  clues: List<Clue> = draws.map(((a, b, kind)) => match kind {
+    0 => :before(a, (a + 1 + b % 3) % 4)
+    1 => :after(a, b)
+    else => :dated(a, b, b + kind - 2)
+  })
+
+  with_tool(() => expect_model(4, clues))
 }
