@@ -55,11 +55,53 @@ fn parse_statement(text: Str) -> Statement {
   }
 }
 
+// A line that isn't blank or a comment.
+data Line { statement: Statement, source: Source }
+
+spec fn is_called(labels: [Label], picture: Int, name: Str) -> Bool {
+  0 <= picture < labels.size and unicode.name_key(labels[picture].name) == unicode.name_key(name)
+}
+
+// True if the clue says just what this line does, and quotes it.
+spec fn Line.gives_sequence(self, clue: Sequence, labels: [Label]) -> Bool {
+  clue.source == @source
+    and @statement is :sequence(earlier, later)
+    and is_called(labels, clue.earlier, earlier)
+    and is_called(labels, clue.later, later)
+}
+
+spec fn Line.gives_dating(self, clue: Dating, labels: [Label]) -> Bool {
+  clue.source == @source
+    and @statement is :dating(name, period)
+    and is_called(labels, clue.picture, name)
+    and clue.period == period
+}
+
+spec fn Line.is_among(self, labels: [Label], sequences: [Sequence], datings: [Dating]) -> Bool {
+  (@statement is :picture(label) and labels.has(label))
+    or (any clue in sequences { @gives_sequence(clue, labels) })
+    or (any clue in datings { @gives_dating(clue, labels) })
+}
+
 type Builder {
   numbers: Map<Text, Int> = Map(),  // By each name's key.
   labels: List<Label> = [],
   sequences: List<Sequence> = [],
   datings: List<Dating> = [],
+}
+  claim every key, number in @numbers {
+    0 <= number < @labels.size and unicode.name_key(@labels[number].name) == key
+  }
+
+spec fn Builder.has(self, line: Line) -> Bool { line.is_among(@labels, @sequences, @datings) }
+
+spec fn Builder.is_only_from(self, lines: [Line]) -> Bool {
+  (every clue in @sequences {
+    any line in lines { line.gives_sequence(clue, @labels) }
+  })
+    and (every clue in @datings {
+      any line in lines { line.gives_dating(clue, @labels) }
+    })
 }
 
 fn Builder.add_picture(edit self, label: Label) {
@@ -71,12 +113,24 @@ fn Builder.add_picture(edit self, label: Label) {
 }
 
 fn Builder.find(self, name: Str) -> Picture {
+  claim if succeeds { is_called(@labels, result, name) }
+
   number = @numbers.get(unicode.name_key(name)) else fail Problem.unknown_picture(name)
   Picture.of(number) else fail Problem.too_many_pictures
 }
 
-fn Builder.add(edit self, statement: Statement, source: Source) {
-  match statement {
+fn Builder.add(edit self, line: Line) {
+  claim if succeeds { @has(line) }
+  claim every other: Line {
+    if (old self).has(other) { @has(other) }
+  }
+
+  claim every lines: List<Line> {
+    if (old self).is_only_from(lines) and lines.has(line) { @is_only_from(lines) }
+  }
+
+  source = line.source
+  match line.statement {
     :picture(label) => @add_picture(label)
     :sequence(earlier, later) =>
       @sequences.push(Sequence { earlier: @find(earlier), later: @find(later), source })
@@ -105,29 +159,110 @@ fn split_lines(file: [u8]) -> List<List<u8>> {
   plain.split('\n').map(line => copy line)
 }
 
+fn read_line(line_number: Int, bytes: [u8]) -> Line? {
+  // Only a blank line or a comment is skipped, and any other keeps its number and its text.
+  claim if succeeds {
+    bytes.utf8() is some(written) and match result {
+      none => unicode.trim(written).size == 0 or unicode.trim(written)[0] == '#'
+      some(line) =>
+        line.source.line_number == line_number and line.source.text == unicode.trim(written)
+    }
+  }
+
+  text = unicode.trim(bytes.utf8() else fail Problem.not_utf8)
+  if text.is_empty() or text.starts_with("#") { return none }
+  Line { statement: parse_statement(text), source: Source { line_number, text } }
+}
+
+// What the file has at this number, unless that's blank, a comment or a mistake.
+spec fn line_at(file: [List<u8>], number: Int) -> Line? {
+  if 1 <= number <= file.size and read_line(number, file[number - 1]) returns found {
+    found
+  } else {
+    none
+  }
+}
+
+fn read_lines(file: [List<u8>], edit mistakes: List<Mistake>) -> List<Line> {
+  claim if mistakes.is_empty() {
+    every index, bytes in file {
+      read_line(index + 1, bytes) returns found and if found is some(line) { result.has(line) }
+    }
+  }
+
+  claim every line in result { line_at(file, line.source.line_number) == some(line) }
+
+  var lines = List<Line>()
+  for index, bytes in file {
+    line_number = index + 1
+    found = read_line(line_number, bytes) catch problem {
+      mistakes.push(Mistake { line_number, problem })
+      continue
+    }
+
+    if found is some(line) { lines.push(line) }
+  }
+
+  lines
+}
+
+fn build(lines: [Line], edit mistakes: List<Mistake>) -> Builder {
+  claim mistakes.size >= (old mistakes).size
+  claim if mistakes.is_empty() {
+    every line in lines { result.has(line) }
+  }
+
+  claim result.is_only_from(lines)
+
+  var builder = Builder {}
+  for at, line in lines {
+    invariant if mistakes.is_empty() {
+      every done in lines[..at] { builder.has(done) }
+    }
+
+    invariant builder.is_only_from(lines)
+
+    builder.add(line) catch problem {
+      mistakes.push(Mistake { line_number: line.source.line_number, problem })
+    }
+  }
+
+  builder
+}
+
 // Fails with all of the file's mistakes, in order.
 pub fn parse(file: [u8]) -> Evidence {
-  var statements = List<(Statement, Source)>(), mistakes = List<Mistake>()
-  for index, line in split_lines(file) {
-    line_number = index + 1
-    {
-      text = unicode.trim(line.utf8() else fail Problem.not_utf8)
-      if text.is_empty() or text.starts_with("#") { continue }
-      statements.push((parse_statement(text), Source { line_number, text }))
-    } catch problem {
-      mistakes.push(Mistake { line_number, problem })
+  // No line is silently dropped: if the file is accepted, then all that it says is in the evidence.
+  claim if succeeds {
+    every index, bytes in split_lines(file) {
+      read_line(index + 1, bytes) returns found
+        and if found is some(line) {
+          line.is_among(result.labels, result.sequences, result.datings)
+        }
     }
   }
+
+  // No clue is made up, and each quotes the line that says it.
+  claim if succeeds {
+    every clue in result.sequences {
+      line_at(split_lines(file), clue.source.line_number) is some(line)
+        and line.gives_sequence(clue, result.labels)
+    }
+  }
+
+  claim if succeeds {
+    every clue in result.datings {
+      line_at(split_lines(file), clue.source.line_number) is some(line)
+        and line.gives_dating(clue, result.labels)
+    }
+  }
+
+  var mistakes = List<Mistake>()
+  var lines = read_lines(split_lines(file), edit mistakes)
 
   // The pictures go first, so that a clue may name one that's listed further down.
-  statements.sort_by(((statement, _)) => statement is not :picture(_))
-  var builder = Builder {}
-  for (statement, source) in statements {
-    builder.add(statement, source) catch problem {
-      mistakes.push(Mistake { line_number: source.line_number, problem })
-    }
-  }
-
+  lines.sort_by(line => line.statement is not :picture(_))
+  builder = build(lines, edit mistakes)
   if not mistakes.is_empty() {
     fail Mistakes { list: mistakes.sorted_by(each => each.line_number) }
   }
