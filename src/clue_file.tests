@@ -108,3 +108,36 @@ test "after any damage, each line that isn't blank or a comment is used, or the 
   expect evidence.labels.size + evidence.sequences.size + evidence.datings.size
     == lines.count(line => not line.is_empty() and not line.starts_with("#"))
 }
+
+type Name = Int where 0 <= it < 3
+type Written = blank | comment | before(Name, Name) | after(Name, Name) | dated(Name)
+type Ending = Int where 0 <= it < 6
+type Page = List<(Written, Ending)> where it.size <= 24
+
+test "a good file is accepted with every clue on its own line, however its lines end" (page: Page) {
+  endings = ["\n", "\r\n", "\r", "\u{c}", "\u{85}", "\u{2028}"]
+  var file = "", sequences = List<Sequence>(), datings = List<Dating>()
+  for index, (written, ending) in page {
+    text: Text = match written {
+      :blank => ""
+      :comment => "# p0 before p1"
+      :before(a, b) => "p{a} before P{b}: p{b} before p{a}"
+      :after(a, b) => "p{a}\tafter p{b}"
+      :dated(a) => "p{a} dated 1900 or later: or earlier"
+    }
+
+    // The space keeps a CR and the LF of a blank line after it from being one ending.
+    file += " {text}{endings[ending]}"
+    source = Source { line_number: index + 1, text }
+    match written {
+      :blank | :comment => {}
+      :before(a, b) => sequences.push(Sequence { earlier: a, later: b, source })
+      :after(a, b) => sequences.push(Sequence { earlier: b, later: a, source })
+      :dated(a) =>
+        datings.push(Dating { picture: a, period: periods.parse(["1900", "or", "later"]), source })
+    }
+  }
+
+  evidence = parse(file + "picture p0\npicture p1\npicture p2")
+  expect evidence.sequences == sequences and evidence.datings == datings
+}

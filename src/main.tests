@@ -1,5 +1,5 @@
 // These tests run the real main on a simulated machine.
-import server/scenarios { CommandResult, run_command, start_command }
+import server/scenarios { CommandResult, run_command, start_command, write_file }
 import ./model
 import ./model_report
 
@@ -28,6 +28,32 @@ test "input that can't be used gives no report" with scenarios {
       "photo-order: line 2: there's no picture called 'sráid'\n"
         + "photo-order: line 3: the range ends before it starts\n"
     )
+  })
+}
+
+test "each kind of mistake is explained" with scenarios {
+  with_tool(() => {
+    lines = [
+      "picture a",
+      "picture A",
+      "picture #1",
+      "a befor a",
+      "a dated 95",
+      "a before \u{1b}[2J",
+    ]
+    write_file("clues", concat([lines.join("\n"), "\n# caf", [0xe9]]))
+    expect run_command("clues") == refusal(
+      "photo-order: line 2: there's already a picture called 'A'\n"
+        + "photo-order: line 3: a name can't start with #, which starts a comment\n"
+        + "photo-order: line 4: expected 'picture A', 'A before B', 'A after B' or 'A dated 1905'\n"
+        + "photo-order: line 5: expected a real date such as '1905', 'June 1905', '14 June 1905', "
+        + "'1890 to 1895', '1900 or earlier' or '1900 or later'\n"
+        + "photo-order: line 6: there's no picture called '\\x1b[2J'\n"
+        + "photo-order: line 7: this isn't UTF-8 text, so save the file as UTF-8\n"
+    )
+    expect run_command("", input: List.filled_by(25, i => "picture p{i}\n").join(""))
+      == refusal("photo-order: line 25: too many pictures: the most that can be counted is 24\n")
+    expect run_command("clues clues").exit_code == 2
   })
 }
 

@@ -53,3 +53,41 @@ test "only periods with no day in common are in order" {
   expect not period("14 June 1905").is_wholly_before(period("14 June 1905"))
   expect not period("1890 or later").is_wholly_before(period("9999"))
 }
+
+const months: List<Text> =
+  "January February March April May June July August September October November December".words()
+    .map(word => copy word)
+
+fn days_in(year: Int, month: Int) -> Int {
+  is_leap = year % 4 == 0 and year % 100 != 0 or year % 400 == 0
+  [31, 28 + Int(is_leap), 31, 30, 31, 30, 31, 31, 30, 31, 30, 31][month - 1]
+}
+
+test "each month has just its own days, under its name or its first three letters" {
+  year = each(1900, 1904, 1905, 2000)
+  for index, name in months {
+    (month, last) = ("{year}-{(index + 1).zero_pad(2)}", days_in(year, index + 1))
+    for word in [name, name.first_bytes(3).upper_ascii()] {
+      expect days("{word} {year}") == "{month}-01 {month}-{last}"
+      expect period("{last + 1} {word} {year}") fails Problem.unreadable
+      for day in 1..=last {
+        date = "{month}-{day.zero_pad(2)}"
+        expect days("{day} {word} {year}") == "{date} {date}"
+      }
+    }
+  }
+}
+
+test "a range runs from the start of its first date to the end of its second" {
+  dates = ["1904", "1905", "June 1905", "July 1905", "30 June 1905", "1 July 1905"]
+  (start, end) = (dates[each(0..6)], dates[each(0..6)])
+  (first, last) = (period(start).first, period(end).last)
+  if first <= last {
+    expect period("{start} to {end}") == Period { first, last }
+  } else {
+    expect period("{start} to {end}") fails Problem.backwards
+  }
+
+  expect period("{start} or later") == period("{start} to 9999")
+  expect period("{end} or earlier") == period("0000 to {end}")
+}
