@@ -12,6 +12,8 @@ pub fn with_commas(count: Count) -> Text {
 // Ties round to even, so that the two sides of a pair add up to 100.
 pub fn share(part: Count, total: Count) -> Text {
   require 0 <= part <= total, total > 0
+  claim (result == "0%") == (part == 0) and result != "0.0%"
+  claim (result == "100%") == (part == total) and result != "100.0%"
 
   if part == 0 { return "0%" }
   if part == total { return "100%" }

@@ -31,7 +31,12 @@ fn summary(evidence: Evidence, tally: Tally) -> Text {
 }
 
 // A picture's positions have no gaps, since it can move one step at a time between its extremes.
-fn span(positions: [Int]) -> (Int, Int) { (positions[0], positions[positions.size - 1]) }
+// That isn't proved, so it's checked: "2 to 5" mustn't promise a position that no order has.
+fn span(positions: [Int]) -> (Int, Int) {
+  require positions.size > 0, every i in 1..positions.size { positions[i] == positions[i - 1] + 1 }
+
+  (positions[0], positions[positions.size - 1])
+}
 
 fn position_table(evidence: Evidence, tally: Tally) -> Text {
   pictures = List.filled_by(tally.size, picture => {
@@ -51,6 +56,13 @@ fn position_table(evidence: Evidence, tally: Tally) -> Text {
 }
 
 fn verdict(evidence: Evidence, tally: Tally, pair: Question) -> Text {
+  // A single order on the other side, out of however many, keeps a pair open.
+  claim if tally.total > 0 {
+    (result == "open")
+      == (tally.before[pair.a][pair.b] != tally.total
+        and tally.before[pair.b][pair.a] != tally.total)
+  }
+
   for (earlier, later) in [(pair.a, pair.b), (pair.b, pair.a)] {
     if findings.is_definitely_earlier(tally, earlier, later) {
       return "{name(evidence, earlier)} is definitely earlier"

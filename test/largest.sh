@@ -25,6 +25,9 @@ expect_lines 1 '^  275 other pairs would be just as useful'
 } | "$PROGRAM" > out
 expect_lines 1 '^24 pictures, 160,000 clues, 2,704,156 orders possible'
 expect_lines 132 'is definitely earlier'
+expect_lines 2 '^  p(1|2) +1 to 13 +#{13}\.{11}$'
+expect_lines 2 '^  p(23|24) +12 to 24 +\.{11}#{13}$'
+expect_lines 1 '^  p1 +p24 +2,704,155 +>99\.9% +1 +<0\.1% +open$'
 
 # Every picture is said to be before every other, so each pair is a loop.
 code=0
