@@ -105,7 +105,6 @@ pub fn Evidence.links(self) -> List<Link> {
 
   var links = List<Link>()
   for earlier in 0..@labels.size {
-    invariant every link in links { @demands(link.earlier, link.later) }
     invariant every link in links { @supports(link) }
     invariant every link in links { @reason(link.earlier, link.later) == some(link.reason) }
 

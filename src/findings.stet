@@ -74,10 +74,7 @@ pub fn questions(tally: Tally) -> List<Question> {
 
   var all = List<Question>()
   for a in 0..tally.size {
-    invariant are_in_order(all) and every question in all { question.a < a }
-
     for b in a + 1..tally.size {
-      invariant are_in_order(all)
       invariant every question in all { question.a < a or question.a == a and question.b < b }
 
       all.push(Question { a, b, if_yes: tally.before[a][b], if_no: tally.before[b][a] })

@@ -49,7 +49,6 @@ pub fn find(evidence: Evidence) -> List<Loop> {
     }
 
     invariant one_for_each_pair(links)
-    invariant every shown in loops { shown.is_backed_by(evidence) }
     invariant every shown in loops {
       every link in shown.links { not is_linked(links, link.earlier, link.later) }
     }

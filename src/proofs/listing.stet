@@ -112,7 +112,6 @@ proof fn obeys_step(constraints: Constraints, left: PictureSet, order: [Int]) {
       and obeys(constraints, without(left, order[0]), order[1..]))
 
   first = order[0]
-  rest = without(left, first)
   without_members(left, first)
   prove every a in 0..32 { not is_before(order, a, first) } by {
     is_before_members(order, a, first)
@@ -123,8 +122,6 @@ proof fn obeys_step(constraints: Constraints, left: PictureSet, order: [Int]) {
       if a != first { is_before(order, a, b) == is_before(order[1..], a, b) }
     }
   }
-
-  if obeys(constraints, left, order) { prove obeys(constraints, rest, order[1..]) }
 }
 
 proof fn is_path_means(constraints: Constraints, left: PictureSet, order: [Int]) {
@@ -162,8 +159,6 @@ pub proof fn before_is_transitive(order: [Int], a: Int, b: Int, c: Int) {
   decreases order.size
   claim is_before(order, a, c)
 
-  is_before_members(order, a, b)
-  is_before_members(order[1..], b, c)
   if order[0] != a { before_is_transitive(order[1..], a, b, c) }
 }
 
