@@ -58,14 +58,48 @@ The exit code is 0 for a report, 1 for a contradiction, 2 for input that can't b
 
 ## What's proved and what's tested
 
-These are proved for any clues, from the point where the file has been read to the point where the results are laid out. The claims are in src/findings.stet, src/orders.stet and src/proofs/promises.stet.
+### Proved
+
+These hold for any clues, on runs that finish. `stet prove --list-claims` lists the claims behind them.
+
+Reading the file (src/clue_file.stet):
+
+- If a file is accepted, every line that isn't blank or a comment has become a picture or a clue. No clue is made up, each is about the pictures that its line names, and each keeps that line's number and text.
+
+That proof stops short of where a line ends, what its words and dates mean, and that a good file is accepted. Those are only tested.
+
+Counting (src/orders.stet, src/findings.stet and src/proofs/promises.stet):
 
 - Each order that respects all the clues and dates is counted once, and no other is. That holds for the total, for each side of each pair and for each position.
 - The two sides of a pair sum exactly to the total.
 - A picture is found to be definitely earlier exactly when every consistent order agrees, and a position is found to be possible exactly when some order has it.
+- The best questions are exactly the open pairs that leave the fewest orders after their less helpful answer, each listed once.
+
+Contradictions (src/evidence.stet, src/loops.stet and src/proofs/promises.stet):
+
 - The clues are found to be contradictory exactly when no order respects them all.
-- If any pair is open, an open pair is suggested, and no other leaves fewer orders after its less helpful answer.
+- Each step of a loop is demanded by the clues, and the lines that it holds for quoting are a clue, or two dates, that demand that step.
+- A loop's own lines allow no order, so at least one of them is wrong, however the pictures were really taken.
+- No two loops share a step.
 
-The proofs are about runs that finish. It's checked on every run that no count overflows, and that a contradiction comes with at least one loop whose steps join up.
+These proofs stop at the findings, before they're laid out. Just three things are proved of the report's words (src/report.stet and src/figures.stet):
 
-Reading the file and its dates, finding the loops and the lines that they quote, rounding the shares and laying out the report are only tested. The tests compare the printed report with a model that lists every order, and run the built program on 24 pictures.
+- The number in "N other pairs would be just as useful" is one fewer than the number of best questions, and the line is left out if there's only one.
+- A pair's verdict is "open" exactly when neither side has all the orders.
+- A share is written as 0% only for none of the total, and as 100% only for all of it.
+
+### Checked on every run
+
+The command stops with an error if one of these fails, and prints no report.
+
+- No count overflows.
+- A contradiction comes with at least one loop, and each loop's steps join up.
+- A range of positions, such as "2 to 5", has no gaps.
+
+### Only tested
+
+- Splitting the file into lines, reading a line's words and dates, and the list of mistakes in a file that's refused.
+- That the loops come shortest first, and that no contradiction is left among the steps that aren't shown.
+- Rounding, the exit codes, and the rest of the report: that each name, number and quoted line is printed in its place, and that the first of the best questions is the one asked.
+
+For up to six pictures, the tests compare every word of the report with a model that lists every order. For four, they read the printed loops back and check them against the file. They also run the built program on 24 pictures.
