@@ -68,6 +68,16 @@ test "a space of any kind can't disguise a name that starts with #, or stand for
   expect pairs_in("picture a\npicture Main{space}St\nMain{space}St {space}before a") == [(1, 0)]
 }
 
+test "an invisible character can't disguise a name that starts with #" {
+  expect parse("picture \u{200b}#1\npicture b\n#1 before b") fails Mistakes { .. }
+}
+
+test "an invisible character can't make two pictures of one" {
+  file = "picture quay\npicture quay\u{200b}\npicture b\nquay before b\nb before quay\u{200b}"
+  expect parse(file) fails Mistakes { .. }
+  expect parse("picture a\u{1}\npicture a\u{2}") fails Mistakes { .. }
+}
+
 test "a line that isn't understood is a mistake" {
   line =
     each("a", "a before", "a befor b", "a before b a", "a before b # why", "picture c d", ": a")
