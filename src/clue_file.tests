@@ -78,6 +78,45 @@ test "an invisible character can't make two pictures of one" {
   expect parse("picture a\u{1}\npicture a\u{2}") fails Mistakes { .. }
 }
 
+// The characters that leave no mark of their own, from Unicode's tables and not the program's rule.
+fn invisible_characters() -> List<Char> {
+  var codes: List<Int> = [0x2800, 0xfffc]  // A blank braille cell, and a pasted picture's place.
+  for property in ["Control", "Format", "Default_Ignorable_Code_Point"] {
+    ranges = unicode.property_ranges(property) else panic("Unicode has this property")
+    for range in ranges.chunks(2) { codes += range_of_codes(range[0], range[1] + 1) }
+  }
+
+  codes.filter_map(code => Char.of(u32(code))).filter(c => c != '\t' and not ends_a_line(c))
+}
+
+// The names and the clues, or none if the file is refused.
+fn meaning(file: Str) -> (List<Text>, List<(Picture, Picture)>, List<(Picture, Period)>)? {
+  evidence = parse(file) catch _ { return none }
+  (
+    evidence.labels.map(label => copy label.name),
+    evidence.sequences.map(clue => (clue.earlier, clue.later)),
+    evidence.datings.map(clue => (clue.picture, clue.period)),
+  )
+}
+
+test "a file with an invisible character anywhere means what it seems to, or is refused" {
+  seen = each(
+    "picture a\npicture b\na after b",
+    "picture a\n#\na dated 1900",
+    "picture #1",
+    "picture ab\npicture ab",
+    "picture :",
+  )
+
+  expected = meaning(seen)
+  for c in invisible_characters() {
+    for at in 0..=seen.size {
+      found = meaning("{seen[..at]}{c}{seen[at..]}")
+      expect found is none or found == expected
+    }
+  }
+}
+
 test "a line that isn't understood is a mistake" {
   line =
     each("a", "a before", "a befor b", "a before b a", "a before b # why", "picture c d", ": a")
