@@ -7,6 +7,7 @@ import ./periods { Period }
 
 pub type Problem =
   | not_utf8
+  | hidden_character(word: Text)
   | not_understood
   | bad_date(periods.Problem)
   | name_starts_comment
@@ -17,6 +18,7 @@ pub type Problem =
 pub fn Problem.message(self) -> Text {
   match self {
     :not_utf8 => "this isn't UTF-8 text, so save the file as UTF-8"
+    :hidden_character(word) => "'{spelled_out(word)}' has a hidden character, so type it again"
     :not_understood => "expected 'picture A', 'A before B', 'A after B' or 'A dated 1905'"
     :bad_date(:unreadable) =>
       "expected a real date such as '1905', 'June 1905', '14 June 1905', '1890 to 1895', "
@@ -27,6 +29,19 @@ pub fn Problem.message(self) -> Text {
     :unknown_picture(name) => "there's no picture called '{name}'"
     :too_many_pictures => "too many pictures: the most that can be counted is {max_pictures}"
   }
+}
+
+// Pasted text often holds characters that leave no mark of their own. A blank braille cell and the
+// place of a pasted picture are two of them, though Unicode counts them as symbols.
+fn is_hidden(c: Char) -> Bool {
+  if c.is_space() { return false }
+  not unicode.is_printable(c) or unicode.is_default_ignorable(c) or c is '\u{2800}' | '\u{fffc}'
+}
+
+fn spelled_out(word: Str) -> Text {
+  word.char_list()
+    .map(c => if is_hidden(c) { "<U+{Int(c).hex(4).upper_ascii()}>" } else { "{c}" })
+    .join("")
 }
 
 pub data Mistake { line_number: Int, problem: Problem }
@@ -40,6 +55,12 @@ fn parse_statement(text: Str) -> Statement {
 
   // Words are trimmed as lines are, or a no-break space could hide the # at the start of a name.
   words = head.words().map(word => unicode.trim(word)).filter(word => not word.is_empty())
+
+  // A hidden character could do that too, or make two names of one.
+  for word in words {
+    if word.chars.any(is_hidden) { fail Problem.hidden_character(word) }
+  }
+
   if words.size < 2 { fail Problem.not_understood }
   if words.size == 2 and words[0].equals_no_case_ascii("picture") {
     // Otherwise the clues that began with this name would be taken for comments.

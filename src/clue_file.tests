@@ -117,6 +117,12 @@ test "a file with an invisible character anywhere means what it seems to, or is 
   }
 }
 
+test "a name may be in any script, and a note or a comment may hold anything" {
+  name = each("Sra\u{301}id", "O’Brien's", "ḃ⁊", "1975.12/3", "no#1", "橋", "جسر", "☘")
+  expect pairs_in("picture a: \u{200b}\n# \u{ad}\npicture {name}\n{name} before a: \u{1}")
+    == [(1, 0)]
+}
+
 test "a line that isn't understood is a mistake" {
   line =
     each("a", "a before", "a befor b", "a before b a", "a before b # why", "picture c d", ": a")

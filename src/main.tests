@@ -40,6 +40,8 @@ test "each kind of mistake is explained" with scenarios {
       "a befor a",
       "a dated 95",
       "a before \u{1b}[2J",
+      "a dated \u{200e}1905",
+      "a before b",
     ]
     write_file("clues", concat([lines.join("\n"), "\n# caf", [0xe9]]))
     expect run_command("clues") == refusal(
@@ -48,8 +50,10 @@ test "each kind of mistake is explained" with scenarios {
         + "photo-order: line 4: expected 'picture A', 'A before B', 'A after B' or 'A dated 1905'\n"
         + "photo-order: line 5: expected a real date such as '1905', 'June 1905', '14 June 1905', "
         + "'1890 to 1895', '1900 or earlier' or '1900 or later'\n"
-        + "photo-order: line 6: there's no picture called '\\x1b[2J'\n"
-        + "photo-order: line 7: this isn't UTF-8 text, so save the file as UTF-8\n"
+        + "photo-order: line 6: '<U+001B>[2J' has a hidden character, so type it again\n"
+        + "photo-order: line 7: '<U+200E>1905' has a hidden character, so type it again\n"
+        + "photo-order: line 8: there's no picture called 'b'\n"
+        + "photo-order: line 9: this isn't UTF-8 text, so save the file as UTF-8\n"
     )
     expect run_command("", input: List.filled_by(25, i => "picture p{i}\n").join(""))
       == refusal("photo-order: line 25: too many pictures: the most that can be counted is 24\n")

@@ -67,8 +67,16 @@ test "a pair that only one order disputes stays open" {
   expect row.words().list() == ["x", "b6", "12,869", ">99.9%", "1", "<0.1%", "open"]
 }
 
+// A file can't give such a name, but the report doesn't count on that.
+fn with_escape_in_name(file: Str) -> Evidence {
+  var evidence = clue_file.parse(file)
+  evidence.labels[0].name += "\u{1b}[2J"
+  evidence
+}
+
 test "the file's text can't control the terminal" {
-  expect not report_on("picture a\u{1b}[2J: \u{1b}[1m\npicture b").has('\u{1b}')
+  evidence = with_escape_in_name("picture a: \u{1b}[1m\npicture b")
+  expect not of_orders(evidence, orders.count(evidence.constraints())).has('\u{1b}')
 }
 
 fn loops_in(file: Str) -> Text {
@@ -112,4 +120,7 @@ test "each step of a loop quotes the lines behind it" {
     """
 }
 
-expect not loops_in("picture a\u{1b}\na\u{1b} before a\u{1b}: \u{1b}[2J").has('\u{1b}')
+test "a loop's text can't control the terminal" {
+  evidence = with_escape_in_name("picture a\na before a: \u{1b}[2J")
+  expect not of_loops(evidence, loops.find(evidence)).has('\u{1b}')
+}
