@@ -31,6 +31,11 @@ test "a name matches in any case, and however its fada was typed" {
   expect mistakes_in("picture cé\nce dated 1900") == [(2, :unknown_picture("ce"))]
 }
 
+test "two kinds of no-break space don't make two pictures of one" {
+  expect mistakes_in("picture Main\u{a0}St\npicture Main\u{202f}St")
+    == [(2, :repeated_picture("Main\u{202f}St"))]
+}
+
 test "a picture may be named by a number or a keyword" {
   file = "picture picture\npicture before\npicture 1900\npicture before before\nbefore after 1900"
   expect pairs_in(file) == [(0, 1), (2, 1)]
