@@ -36,6 +36,20 @@ test "two kinds of no-break space don't make two pictures of one" {
     == [(2, :repeated_picture("Main\u{202f}St"))]
 }
 
+test "names match whichever spaces are inside them, but not with the spaces elsewhere" {
+  spaces = range_of_codes(0x80, 0x3001)
+    .filter_map(code => Char.of(u32(code)))
+    .filter(c => unicode.category(c) is :space_separator)
+  expect spaces.size == 16
+  for one in spaces {
+    for other in spaces {
+      pictures = "picture 12{one}3\npicture 1{one}23\npicture 123\n"
+      expect pairs_in("{pictures}12{other}3 before 1{other}{one}23") == [(0, 1)]
+      expect mistakes_in("{pictures}picture 12{other}3") == [(4, :repeated_picture("12{other}3"))]
+    }
+  }
+}
+
 test "a picture may be named by a number or a keyword" {
   file = "picture picture\npicture before\npicture 1900\npicture before before\nbefore after 1900"
   expect pairs_in(file) == [(0, 1), (2, 1)]
