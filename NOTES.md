@@ -20,7 +20,7 @@
 - The loops that are shown share no step, and come shortest first. Each step quotes one clue, or one pair of dates, even if others say the same. So mending a loop can bring another to light.
 - Keywords, months and names match in any case, but a fada counts: `cé` isn't `ce`. A month may be cut to three letters. A year has four digits.
 - A month is never written as a number, since `1910-12` could mean a month or three years.
-- A name can't contain a colon or start with `#`. A `#` starts a comment only at the start of a line. Spaces of any kind around a line or a word are ignored, but only a plain space or a tab separates words.
+- A name can't contain a colon or start with `#`. A `#` starts a comment only at the start of a line. Spaces of any kind around a line or a word are ignored, but only a plain space or a tab separates words. Inside a name, all other kinds of space match each other.
 - A name, a keyword or a date can't hold a hidden character, such as a zero-width space, a soft hyphen, a direction mark, a control character or a private-use one. That includes the joiners in some emoji and scripts. The mistake shows where it is, as in `quay<U+200B>`. A note or a comment may hold any.
 - A clue may come before the `picture` lines that it names. A repeated clue is allowed, and a repeated picture isn't.
 - A file with no pictures is refused.

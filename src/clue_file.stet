@@ -79,8 +79,11 @@ fn parse_statement(text: Str) -> Statement {
 // A line that isn't blank or a comment.
 data Line { statement: Statement, source: Source }
 
+// Two names match if their keys do. The kinds of space look alike, so they count as one.
+fn name_key(name: Str) -> Text { unicode.name_key(unicode.words(name).join(" ")) }
+
 spec fn is_called(labels: [Label], picture: Int, name: Str) -> Bool {
-  0 <= picture < labels.size and unicode.name_key(labels[picture].name) == unicode.name_key(name)
+  0 <= picture < labels.size and name_key(labels[picture].name) == name_key(name)
 }
 
 // True if the clue says just what this line does, and quotes it.
@@ -111,7 +114,7 @@ type Builder {
   datings: List<Dating> = [],
 }
   claim every key, number in @numbers {
-    0 <= number < @labels.size and unicode.name_key(@labels[number].name) == key
+    0 <= number < @labels.size and name_key(@labels[number].name) == key
   }
 
 spec fn Builder.has(self, line: Line) -> Bool { line.is_among(@labels, @sequences, @datings) }
@@ -126,7 +129,7 @@ spec fn Builder.is_only_from(self, lines: [Line]) -> Bool {
 }
 
 fn Builder.add_picture(edit self, label: Label) {
-  key = unicode.name_key(label.name)
+  key = name_key(label.name)
   if @numbers.has(key) { fail Problem.repeated_picture(label.name) }
   @numbers[key] = @labels.size
   @labels.push(label)
@@ -136,7 +139,7 @@ fn Builder.add_picture(edit self, label: Label) {
 fn Builder.find(self, name: Str) -> Picture {
   claim if succeeds { is_called(@labels, result, name) }
 
-  number = @numbers.get(unicode.name_key(name)) else fail Problem.unknown_picture(name)
+  number = @numbers.get(name_key(name)) else fail Problem.unknown_picture(name)
   Picture.of(number) else fail Problem.too_many_pictures
 }
 
