@@ -116,13 +116,17 @@ type Builder {
   claim every key, number in @numbers {
     0 <= number < @labels.size and name_key(@labels[number].name) == key
   }
+  claim every number, label in @labels { @numbers.get(name_key(label.name)) == some(number) }
 
 spec fn Builder.has(self, line: Line) -> Bool { line.is_among(@labels, @sequences, @datings) }
 
 spec fn Builder.is_only_from(self, lines: [Line]) -> Bool {
-  (every clue in @sequences {
-    any line in lines { line.gives_sequence(clue, @labels) }
+  (every label in @labels {
+    any line in lines { line.statement == :picture(label) }
   })
+    and (every clue in @sequences {
+      any line in lines { line.gives_sequence(clue, @labels) }
+    })
     and (every clue in @datings {
       any line in lines { line.gives_dating(clue, @labels) }
     })
@@ -278,6 +282,23 @@ pub fn parse(file: [u8]) -> Evidence {
     every clue in result.datings {
       line_at(split_lines(file), clue.source.line_number) is some(line)
         and line.gives_dating(clue, result.labels)
+    }
+  }
+
+  // No picture is made up or there twice, either of which would multiply the orders.
+  claim if succeeds {
+    every label in result.labels {
+      any number: Int {
+        line_at(split_lines(file), number) is some(line) and line.statement == :picture(label)
+      }
+    }
+  }
+
+  claim if succeeds {
+    every j in 0..result.labels.size {
+      every i in 0..j {
+        name_key(result.labels[i].name) != name_key(result.labels[j].name)
+      }
     }
   }
 
