@@ -63,6 +63,14 @@ fn verdict(evidence: Evidence, tally: Tally, pair: Question) -> Text {
         and tally.before[pair.b][pair.a] != tally.total)
   }
 
+  // The picture that's named is the one that every order has first.
+  claim if result != "open" {
+    any (earlier, later) in [(pair.a, pair.b), (pair.b, pair.a)] {
+      tally.before[earlier][later] == tally.total
+        and result == "{name(evidence, earlier)} is definitely earlier"
+    }
+  }
+
   for (earlier, later) in [(pair.a, pair.b), (pair.b, pair.a)] {
     if findings.is_definitely_earlier(tally, earlier, later) {
       return "{name(evidence, earlier)} is definitely earlier"
