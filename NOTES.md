@@ -4,6 +4,11 @@
 - **How many is "about twenty"?** The command takes up to 24 pictures, and refuses a 25th. Each extra picture doubles the time and the memory.
 - **Which pair is "most useful"?** We take the one that leaves the fewest orders if the answer is the less helpful of the two, which is the pair nearest to an even split. The command can't know which question is easiest to research.
 - **Can two pictures share a place?** No. Two pictures of the same day were still taken one after the other, so both orders count.
+- **Do the pictures' names have a colon, as in `1975:12`?** We assume not: the first colon always starts a note. So `picture 1975:12` lists a picture called `1975`, and `b before 1975:13` is taken as a clue about it, with no warning. The alternative is that only a colon with a space after it starts a note, which would change what `picture a:note` means.
+- **Do volunteers write `#12` for picture 12?** We assume not: `#12 before 13` is a comment, since it can't be told from a clue that was switched off. The alternative is to refuse a `#` that has no space after it.
+- **Should one run show every clue that's on some loop?** It doesn't. If two loops share a step, only one is shown, and the other comes to light if that step turns out to be right. The alternative is a longer report, with a loop for every such clue.
+- **Which editor should the line numbers match?** Every kind of line ending counts, so after a form feed or a U+2028 they run ahead of an editor that doesn't break the line there. The alternative is to count only LF and CR, which would run behind one that does.
+- **Should names that only look alike be refused?** Hidden characters are, but `O'Brien` and `O’Brien`, or a Latin and a Cyrillic `a`, are different names. Two `picture` lines that differ only so are two pictures.
 
 ## Rules that must always hold
 1. Every order that respects the clues is counted once, and no other order is.

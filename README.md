@@ -54,7 +54,7 @@ If the clues contradict each other, nothing is counted. Add `works dated 1912` t
 
     At least one line in each loop is wrong. Correct it, and run this again.
 
-The exit code is 0 for a report, 1 for a contradiction, 2 for input that can't be used, and 3 if the output couldn't be written. Every line that can't be understood is listed, and then there's no report.
+The exit code is 0 for a report, 1 for a contradiction, 2 for input that can't be used, and 3 if the output couldn't be written. It's 141 if the output's reader stops early, as `head` does. Every line that can't be understood is listed, and then there's no report.
 
 ## What's proved and what's tested
 
@@ -65,8 +65,9 @@ These hold for any clues, on runs that finish. `stet prove --list-claims` lists 
 Reading the file (src/clue_file.stet):
 
 - If a file is accepted, every line that isn't blank or a comment has become a picture or a clue. No clue is made up, each is about the pictures that its line names, and each keeps that line's number and text.
+- No picture is made up, and no two have names that match.
 
-That proof stops short of where a line ends, what its words and dates mean, and that a good file is accepted. Those are only tested.
+That proof stops short of where a line ends, what its words and dates mean, which names match, and that a good file is accepted. Those are only tested.
 
 Counting (src/orders.stet, src/findings.stet and src/proofs/promises.stet):
 
@@ -85,12 +86,12 @@ Contradictions (src/evidence.stet, src/loops.stet and src/proofs/promises.stet):
 These proofs stop at the findings, before they're laid out. Just three things are proved of the report's words (src/report.stet and src/figures.stet):
 
 - The number in "N other pairs would be just as useful" is one fewer than the number of best questions, and the line is left out if there's only one.
-- A pair's verdict is "open" exactly when neither side has all the orders.
+- A pair's verdict is "open" exactly when neither side has all the orders. Otherwise it names the picture whose side has them all.
 - A share is written as 0% only for none of the total, and as 100% only for all of it.
 
 ### Checked on every run
 
-The command stops with an error if one of these fails, and prints no report.
+The command stops with an error and exit code 101 if one of these fails, and prints no report.
 
 - No count overflows.
 - A contradiction comes with at least one loop, and each loop's steps join up.
@@ -98,7 +99,7 @@ The command stops with an error if one of these fails, and prints no report.
 
 ### Only tested
 
-- Splitting the file into lines, reading a line's words and dates, and the list of mistakes in a file that's refused.
+- Splitting the file into lines, reading a line's words and dates, refusing hidden characters, which names match, and the list of mistakes in a file that's refused.
 - That the loops come shortest first, and that no contradiction is left among the steps that aren't shown.
 - Rounding, the exit codes, and the rest of the report: that each name, number and quoted line is printed in its place, and that the first of the best questions is the one asked.
 
