@@ -1,14 +1,8 @@
 # Notes
 
 ## Open questions about the spec
-- **How many is "about twenty"?** The command takes up to 24 pictures, and refuses a 25th. Each extra picture doubles the time and the memory.
-- **Which pair is "most useful"?** We take the one that leaves the fewest orders if the answer is the less helpful of the two, which is the pair nearest to an even split. The command can't know which question is easiest to research.
-- **Can two pictures share a place?** No. Two pictures of the same day were still taken one after the other, so both orders count.
 - **Do the pictures' names have a colon, as in `1975:12`?** We assume not: the first colon always starts a note. So `picture 1975:12` lists a picture called `1975`, and `b before 1975:13` is taken as a clue about it, with no warning. The alternative is that only a colon with a space after it starts a note, which would change what `picture a:note` means.
 - **Do volunteers write `#12` for picture 12?** We assume not: `#12 before 13` is a comment, since it can't be told from a clue that was switched off. The alternative is to refuse a `#` that has no space after it.
-- **Should one run show every clue that's on some loop?** It doesn't. If two loops share a step, only one is shown, and the other comes to light if that step turns out to be right. The alternative is a longer report, with a loop for every such clue.
-- **Which editor should the line numbers match?** Every kind of line ending counts, so after a form feed or a U+2028 they run ahead of an editor that doesn't break the line there. The alternative is to count only LF and CR, which would run behind one that does.
-- **Should names that only look alike be refused?** Hidden characters are, but `O'Brien` and `O’Brien`, or a Latin and a Cyrillic `a`, are different names. Two `picture` lines that differ only so are two pictures.
 
 ## Rules that must always hold
 1. Every order that respects the clues is counted once, and no other order is.
@@ -19,11 +13,14 @@
 6. The pair to research next is still open, and no other pair is sure to narrow the orders more.
 
 ## Other rules
+- The most useful pair is the one nearest to an even split, which leaves the fewest orders after its less helpful answer.
+- No two pictures share a place. Two of the same day were still taken one after the other, so both orders count.
 - A share is rounded to a tenth of a percent, with ties to even. Only a certainty is shown as 0% or 100%, and what would round to those is shown as <0.1% or >99.9%.
 - Positions are listed by each picture's earliest position, and then its latest. Pairs are listed in the order of the `picture` lines, and of equally useful pairs the first is suggested.
 - A picture may have several dates, which all apply. Two that don't overlap are shown as a loop of that one picture.
 - The loops that are shown share no step, and come shortest first. Each step quotes one clue, or one pair of dates, even if others say the same. So mending a loop can bring another to light.
 - Keywords, months and names match in any case, but a fada counts: `cé` isn't `ce`. A month may be cut to three letters. A year has four digits.
+- Names that only look alike are different, such as `O'Brien` and `O’Brien`, or a Latin and a Cyrillic `a`.
 - A month is never written as a number, since `1910-12` could mean a month or three years.
 - A name can't contain a colon or start with `#`. A `#` starts a comment only at the start of a line. Spaces of any kind around a line or a word are ignored, but only a plain space or a tab separates words. Inside a name, all other kinds of space match each other.
 - A name, a keyword or a date can't hold a hidden character, such as a zero-width space, a soft hyphen, a direction mark, a control character or a private-use one. That includes the joiners in some emoji and scripts. The mistake shows where it is, as in `quay<U+200B>`. A note or a comment may hold any.
