@@ -61,6 +61,15 @@ test "each kind of mistake is explained" with scenarios {
   })
 }
 
+test "a clue about #12 is refused, and not skipped as a comment" with scenarios {
+  with_tool(() => {
+    input = "picture 12\npicture 13\n#12 before #13\n13 dated 1900\n12 dated 1910\n"
+    expect run_command("", input: input) == refusal(
+      "photo-order: line 3: a comment needs a space after its #, and a name can't start with #\n"
+    )
+  })
+}
+
 test "a reader that goes away ends the tool with 141" with scenarios {
   with_tool(() => {
     process = start_command("clues")
