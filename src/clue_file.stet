@@ -50,6 +50,11 @@ pub data Mistakes { list: List<Mistake> }
 // What a line says, before its names are looked up.
 type Statement = picture(Label) | sequence(earlier: Text, later: Text) | dating(name: Text, Period)
 
+// True if a space of any kind starts at this byte of the line, or the line ends there.
+fn is_space_or_end(text: Str, at: Int) -> Bool {
+  at == text.size or (text.bytes.decode_char(at) is some((c, _)) and c.is_space())
+}
+
 fn parse_statement(text: Str) -> Statement {
   (head, note) = text.cut(':')
 
@@ -187,11 +192,18 @@ fn split_lines(file: [u8]) -> List<List<u8>> {
   plain.split('\n').map(line => copy line)
 }
 
+// One or more #, and then a space or the end of the line.
+spec fn is_comment(text: Str) -> Bool {
+  any end in 1..=text.size {
+    (every at in 0..end { text[at] == '#' }) and is_space_or_end(text, end)
+  }
+}
+
 fn read_line(line_number: Int, bytes: [u8]) -> Line? {
   // Only a blank line or a comment is skipped, and any other keeps its number and its text.
   claim if succeeds {
     bytes.utf8() is some(written) and match result {
-      none => unicode.trim(written).size == 0 or unicode.trim(written)[0] == '#'
+      none => unicode.trim(written).size == 0 or is_comment(unicode.trim(written))
       some(line) =>
         line.source.line_number == line_number and line.source.text == unicode.trim(written)
     }

@@ -74,6 +74,27 @@ test "a comment or a note runs to the next line ending, and no other character e
 
 fn range_of_codes(start: Int, end: Int) -> List<Int> { List.filled_by(end - start, i => start + i) }
 
+// Every kind of space that can be inside a line, written out apart from the program's rule.
+fn is_a_space(c: Char) -> Bool {
+  Int(c) is 9 | 32 | 0xa0 | 0x1680 | 0x2000..=0x200a | 0x202f | 0x205f | 0x3000
+}
+
+// All of the spaces, and plenty of other characters of each size.
+fn characters_within_a_line() -> List<Char> {
+  (range_of_codes(0, 0x3100) + [0xfeff, 0x10020])
+    .filter_map(code => Char.of(u32(code)))
+    .filter(c => not ends_a_line(c))
+}
+
+test "a line that starts with # is a comment only if a space or its end follows the last #" {
+  start = each("#", "##", " \u{a0}####")
+  rest = each("", "2 before 13", "- # -")
+  for c in characters_within_a_line() {
+    is_skipped = is_a_space(c) or (c == '#' and rest == "")
+    expect mistakes_in("{start}{c}{rest}").size == Int(not is_skipped)
+  }
+}
+
 test "bytes that aren't UTF-8 can't hide a clue in a comment" {
   // 0x85 by itself is how an 8-bit file would write U+0085.
   expect mistakes_in(concat(["picture a\n# note", [0x85], "a before a"])) == [(2, :not_utf8)]
