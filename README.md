@@ -19,7 +19,9 @@ With no file, it reads standard input. It takes up to 24 pictures. Twenty take a
 
 A clue is `A before B`, `A after B` or `A dated DATE`. A date is written as `1905`, `June 1905`, `14 June 1905`, `1890 to 1895`, `1900 or earlier` or `1900 or later`. Dates put two pictures in order only if they have no day in common.
 
-That file gives:
+A line is a comment only if it starts with one or more `#`, followed by a space or the end of the line. Any other line that starts with `#` is a mistake, such as `#12 before #13`, `#note` or `#---`. A name can't start with `#`. A tab or any other kind of space counts as a space.
+
+The file above gives:
 
     3 pictures, 2 clues, 3 orders possible.
 

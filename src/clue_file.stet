@@ -8,6 +8,7 @@ import ./periods { Period }
 pub type Problem =
   | not_utf8
   | hidden_character(word: Text)
+  | not_a_comment
   | not_understood
   | bad_date(periods.Problem)
   | name_starts_comment
@@ -19,6 +20,7 @@ pub fn Problem.message(self) -> Text {
   match self {
     :not_utf8 => "this isn't UTF-8 text, so save the file as UTF-8"
     :hidden_character(word) => "'{spelled_out(word)}' has a hidden character, so type it again"
+    :not_a_comment => "a comment needs a space after its #, and a name can't start with #"
     :not_understood => "expected 'picture A', 'A before B', 'A after B' or 'A dated 1905'"
     :bad_date(:unreadable) =>
       "expected a real date such as '1905', 'June 1905', '14 June 1905', '1890 to 1895', "
@@ -68,7 +70,7 @@ fn parse_statement(text: Str) -> Statement {
 
   if words.size < 2 { fail Problem.not_understood }
   if words.size == 2 and words[0].equals_no_case_ascii("picture") {
-    // Otherwise the clues that began with this name would be taken for comments.
+    // Otherwise the clues that began with this name would be refused, or taken for comments.
     if words[1].starts_with("#") { fail Problem.name_starts_comment }
     return :picture(Label { name: words[1], description: unicode.trim(note else "") })
   }
@@ -210,7 +212,12 @@ fn read_line(line_number: Int, bytes: [u8]) -> Line? {
   }
 
   text = unicode.trim(bytes.utf8() else fail Problem.not_utf8)
-  if text.is_empty() or text.starts_with("#") { return none }
+  if text.is_empty() { return none }
+  if text.starts_with("#") {
+    if is_space_or_end(text, text.bytes.skip(0, "#")) { return none }
+    fail Problem.not_a_comment
+  }
+
   Line { statement: parse_statement(text), source: Source { line_number, text } }
 }
 

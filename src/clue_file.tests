@@ -95,6 +95,11 @@ test "a line that starts with # is a comment only if a space or its end follows 
   }
 }
 
+test "a heading or a rule needs a space after its # too" {
+  line = each("#note", "#---", "##Box 4", "#: note", "#\u{200b} note")
+  expect mistakes_in("picture a\n{line}") == [(2, :not_a_comment)]
+}
+
 test "bytes that aren't UTF-8 can't hide a clue in a comment" {
   // 0x85 by itself is how an 8-bit file would write U+0085.
   expect mistakes_in(concat(["picture a\n# note", [0x85], "a before a"])) == [(2, :not_utf8)]
@@ -103,7 +108,7 @@ test "bytes that aren't UTF-8 can't hide a clue in a comment" {
 test "a space of any kind can't disguise a name that starts with #, or stand for a name" {
   space = each("\u{a0}", "\u{2003}", "\u{3000}")
   expect mistakes_in("picture a\npicture {space}#b\n{space}#b before a")
-    == [(2, :name_starts_comment)]
+    == [(2, :name_starts_comment), (3, :not_a_comment)]
   expect mistakes_in("picture {space}: a note") == [(1, :not_understood)]
   expect pairs_in("picture a\npicture Main{space}St\nMain{space}St {space}before a") == [(1, 0)]
 }
@@ -201,7 +206,7 @@ test "after any damage, each line that isn't blank or a comment is used, or the 
 
   lines = unicode.split_where(file.utf8_lossy(), ends_a_line).map(line => copy line.trim())
   expect evidence.labels.size + evidence.sequences.size + evidence.datings.size
-    == lines.count(line => not line.is_empty() and not line.starts_with("#"))
+    == lines.count(line => line.words().first() is some(word) and word.count("#") < word.size)
 }
 
 type Name = Int where 0 <= it < 3

@@ -70,6 +70,29 @@ test "a clue about #12 is refused, and not skipped as a comment" with scenarios 
   })
 }
 
+test "comments are skipped, with any number of # and any kind of space" with scenarios {
+  with_tool(() => {
+    input = "## Box 4\n#\n####\npicture 12\npicture 13\n# 12 before 13\n  #\t12 dated 1890\n"
+      + "#\u{a0}checked\n13 before 12: see #7\n"
+    stdout = """
+      2 pictures, 1 clue, 1 order possible.
+
+      Possible positions, where 1 is the earliest
+        13  1  #.
+        12  2  .#
+
+      Orders on each side of each pair
+        A   B   A earlier  share  B earlier  share  verdict
+        12  13          0     0%          1   100%  13 is definitely earlier
+
+      Nothing is left to research: the clues settle the order.
+
+      """
+
+    expect run_command("", input: input) == CommandResult { exit_code: 0, stdout }
+  })
+}
+
 test "a reader that goes away ends the tool with 141" with scenarios {
   with_tool(() => {
     process = start_command("clues")
