@@ -93,6 +93,45 @@ test "comments are skipped, with any number of # and any kind of space" with sce
   })
 }
 
+test "a colon inside a word doesn't cut a name or a date short" with scenarios {
+  with_tool(() => {
+    expect run_command("", input: "picture 1975:12: The quay\npicture fair\nfair before 1975:13\n")
+      == refusal("photo-order: line 3: there's no picture called '1975:13'\n")
+
+    input = "picture quay\npicture mill\nquay dated 1900:1910\nmill dated 1905\n"
+    result = run_command("", input: input)
+    expect result.exit_code == 2 and result.stdout == ""
+    expect result.stderr.starts_with("photo-order: line 3: expected a real date")
+  })
+}
+
+test "a name with a colon is printed whole" with scenarios {
+  with_tool(() => {
+    input = "picture 1975:12: The clock at 10:15: morning\npicture 1975:13:\n"
+      + "picture 1975 :\tThe quay\n1975:12 before 1975:13: the mill is new\n"
+      + "1975:13 dated 1900:\n1975 dated 1905:\u{a0}postmark\n"
+    stdout = """
+      3 pictures, 3 clues, 1 order possible.
+
+      Possible positions, where 1 is the earliest
+        1975:12  1  #..  The clock at 10:15: morning
+        1975:13  2  .#.
+        1975     3  ..#  The quay
+
+      Orders on each side of each pair
+        A        B        A earlier  share  B earlier  share  verdict
+        1975:12  1975:13          1   100%          0     0%  1975:12 is definitely earlier
+        1975:12  1975             1   100%          0     0%  1975:12 is definitely earlier
+        1975:13  1975             1   100%          0     0%  1975:13 is definitely earlier
+
+      Nothing is left to research: the clues settle the order.
+
+      """
+
+    expect run_command("", input: input) == CommandResult { exit_code: 0, stdout }
+  })
+}
+
 test "a reader that goes away ends the tool with 141" with scenarios {
   with_tool(() => {
     process = start_command("clues")
