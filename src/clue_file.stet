@@ -57,8 +57,25 @@ fn is_space_or_end(text: Str, at: Int) -> Bool {
   at == text.size or (text.bytes.decode_char(at) is some((c, _)) and c.is_space())
 }
 
+spec fn starts_note(text: Str, at: Int) -> Bool {
+  0 <= at < text.size and text[at] == ':' and is_space_or_end(text, at + 1)
+}
+
+// Returns what comes before the line's note, and the note if there is one.
+fn cut_note(text: Str) -> (Str, Str?) {
+  // Nothing is set aside but a note, which starts at the first colon with a space or nothing next.
+  claim match result {
+    (head, none) => head == text
+    (head, some(note)) => text == "{head}:{note}" and starts_note(text, head.size)
+  }
+
+  claim every at in 0..result.0.size { not starts_note(text, at) }
+
+  text.cut(':')
+}
+
 fn parse_statement(text: Str) -> Statement {
-  (head, note) = text.cut(':')
+  (head, note) = cut_note(text)
 
   // Words are trimmed as lines are, or a no-break space could hide the # at the start of a name.
   words = head.words().map(word => unicode.trim(word)).filter(word => not word.is_empty())

@@ -100,6 +100,15 @@ test "a heading or a rule needs a space after its # too" {
   expect mistakes_in("picture a\n{line}") == [(2, :not_a_comment)]
 }
 
+test "only a space after a colon sets the rest of a line aside" {
+  line = each("picture c", "a before b", "b after a", "a dated 1900", "a dated 1900 or later")
+  pictures = "picture a\npicture b\n"
+  without_note = meaning("{pictures}{line}")
+  for c in characters_within_a_line() {
+    expect (meaning("{pictures}{line}:{c}13") == without_note) == is_a_space(c)
+  }
+}
+
 test "bytes that aren't UTF-8 can't hide a clue in a comment" {
   // 0x85 by itself is how an 8-bit file would write U+0085.
   expect mistakes_in(concat(["picture a\n# note", [0x85], "a before a"])) == [(2, :not_utf8)]
