@@ -1,7 +1,7 @@
 # Notes
 
 ## Open questions about the spec
-- **Do the pictures' names have a colon, as in `1975:12`?** We assume not: the first colon always starts a note. So `picture 1975:12` lists a picture called `1975`, and `b before 1975:13` is taken as a clue about it, with no warning. The alternative is that only a colon with a space after it starts a note, which would change what `picture a:note` means.
+None.
 
 ## Rules that must always hold
 1. Every order that respects the clues is counted once, and no other order is.
@@ -21,7 +21,7 @@
 - Keywords, months and names match in any case, but a fada counts: `cé` isn't `ce`. A month may be cut to three letters. A year has four digits.
 - Names that only look alike are different, such as `O'Brien` and `O’Brien`, or a Latin and a Cyrillic `a`.
 - A month is never written as a number, since `1910-12` could mean a month or three years.
-- A name can't contain a colon. A `#` starts a comment only at the start of a line. Spaces of any kind around a line or a word are ignored, but only a plain space or a tab separates words. Inside a name, all other kinds of space match each other.
+- A `#` starts a comment only at the start of a line. Spaces of any kind around a line or a word are ignored, but only a plain space or a tab separates words. Inside a name, all other kinds of space match each other.
 - A name, a keyword or a date can't hold a hidden character, such as a zero-width space, a soft hyphen, a direction mark, a control character or a private-use one. That includes the joiners in some emoji and scripts. The mistake shows where it is, as in `quay<U+200B>`. A note or a comment may hold any.
 - A clue may come before the `picture` lines that it names. A repeated clue is allowed, and a repeated picture isn't.
 - A file with no pictures is refused.

@@ -9,7 +9,7 @@ With no file, it reads standard input. It takes up to 24 pictures. Twenty take a
 
 ## The clue file
 
-    # List each picture under a one-word name. Anything after a colon is your own note.
+    # List each picture under a one-word name. A colon and a space start your own note.
     picture works: The bridge being built
     picture fair: Fair day, seen from the bridge
     picture quay
@@ -19,7 +19,11 @@ With no file, it reads standard input. It takes up to 24 pictures. Twenty take a
 
 A clue is `A before B`, `A after B` or `A dated DATE`. A date is written as `1905`, `June 1905`, `14 June 1905`, `1890 to 1895`, `1900 or earlier` or `1900 or later`. Dates put two pictures in order only if they have no day in common.
 
-A line is a comment only if it starts with one or more `#`, followed by a space or the end of the line. Any other line that starts with `#` is a mistake, such as `#12 before #13`, `#note` or `#---`. A name can't start with `#`. A tab or any other kind of space counts as a space.
+A line is a comment only if it starts with one or more `#`, followed by a space or the end of the line. Any other line that starts with `#` is a mistake, such as `#12 before #13`, `#note` or `#---`. A name can't start with `#`.
+
+A note starts at the first colon that's followed by a space or the end of the line. Any earlier colon is part of its word, so `1975:12` is a name. A name can't end in a colon.
+
+For both rules, a tab or any other kind of space counts as a space.
 
 The file above gives:
 

@@ -12,6 +12,7 @@ pub type Problem =
   | not_understood
   | bad_date(periods.Problem)
   | name_starts_comment
+  | name_ends_in_colon
   | repeated_picture(Text)
   | unknown_picture(Text)
   | too_many_pictures
@@ -27,6 +28,7 @@ pub fn Problem.message(self) -> Text {
         + "'1900 or earlier' or '1900 or later'"
     :bad_date(:backwards) => "the range ends before it starts"
     :name_starts_comment => "a name can't start with #, which starts a comment"
+    :name_ends_in_colon => "a name can't end in a colon, which starts a note"
     :repeated_picture(name) => "there's already a picture called '{name}'"
     :unknown_picture(name) => "there's no picture called '{name}'"
     :too_many_pictures => "too many pictures: the most that can be counted is {max_pictures}"
@@ -71,7 +73,11 @@ fn cut_note(text: Str) -> (Str, Str?) {
 
   claim every at in 0..result.0.size { not starts_note(text, at) }
 
-  text.cut(':')
+  for at, byte in text.bytes {
+    if byte == ':' and is_space_or_end(text, at + 1) { return (text[..at], text[at + 1..]) }
+  }
+
+  (text, none)
 }
 
 fn parse_statement(text: Str) -> Statement {
@@ -87,8 +93,9 @@ fn parse_statement(text: Str) -> Statement {
 
   if words.size < 2 { fail Problem.not_understood }
   if words.size == 2 and words[0].equals_no_case_ascii("picture") {
-    // Otherwise the clues that began with this name would be refused, or taken for comments.
+    // No clue could begin with such a name.
     if words[1].starts_with("#") { fail Problem.name_starts_comment }
+    if words[1].ends_with(":") { fail Problem.name_ends_in_colon }
     return :picture(Label { name: words[1], description: unicode.trim(note else "") })
   }
 

@@ -109,6 +109,19 @@ test "only a space after a colon sets the rest of a line aside" {
   }
 }
 
+test "a name may hold a colon anywhere but at its end" {
+  name = each("1975:12", ":a", "a::b", "a:#", "é:é")
+  expect parse("picture {name}: at 10:15: dawn").labels
+    == [Label { name, description: "at 10:15: dawn" }]
+  expect pairs_in("picture a\npicture {name}:\n{name} before a\na before {name}:\u{3000}why")
+    == [(1, 0), (0, 1)]
+
+  note = each(":", ": why", ":\u{a0}why")
+  expect mistakes_in("picture {name}:{note}") == [(1, :name_ends_in_colon)]
+  expect mistakes_in("picture {name}\n{name} before {name}:{note}")
+    == [(2, :unknown_picture("{name}:"))]
+}
+
 test "bytes that aren't UTF-8 can't hide a clue in a comment" {
   // 0x85 by itself is how an 8-bit file would write U+0085.
   expect mistakes_in(concat(["picture a\n# note", [0x85], "a before a"])) == [(2, :not_utf8)]

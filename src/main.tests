@@ -57,6 +57,8 @@ test "each kind of mistake is explained" with scenarios {
     )
     expect run_command("", input: List.filled_by(25, i => "picture p{i}\n").join(""))
       == refusal("photo-order: line 25: too many pictures: the most that can be counted is 24\n")
+    expect run_command("", input: "picture a:: note")
+      == refusal("photo-order: line 1: a name can't end in a colon, which starts a note\n")
     expect run_command("clues clues").exit_code == 2
   })
 }
