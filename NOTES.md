@@ -22,6 +22,7 @@ None.
 - Names that only look alike are different, such as `O'Brien` and `O’Brien`, or a Latin and a Cyrillic `a`.
 - A month is never written as a number, since `1910-12` could mean a month or three years.
 - A `#` starts a comment only at the start of a line. Spaces of any kind around a line or a word are ignored, but only a plain space or a tab separates words. Inside a name, all other kinds of space match each other.
+- If a line isn't understood, or its date is unreadable, and one of its words holds a colon, the mistake also says that a note needs a space after its colon.
 - A name, a keyword or a date can't hold a hidden character, such as a zero-width space, a soft hyphen, a direction mark, a control character or a private-use one. That includes the joiners in some emoji and scripts. The mistake shows where it is, as in `quay<U+200B>`. A note or a comment may hold any.
 - A clue may come before the `picture` lines that it names. A repeated clue is allowed, and a repeated picture isn't.
 - A file with no pictures is refused.

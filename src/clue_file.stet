@@ -11,6 +11,7 @@ pub type Problem =
   | not_a_comment
   | not_understood
   | bad_date(periods.Problem)
+  | with_colon_hint(Problem)
   | name_starts_comment
   | name_ends_in_colon
   | repeated_picture(Text)
@@ -27,6 +28,7 @@ pub fn Problem.message(self) -> Text {
       "expected a real date such as '1905', 'June 1905', '14 June 1905', '1890 to 1895', "
         + "'1900 or earlier' or '1900 or later'"
     :bad_date(:backwards) => "the range ends before it starts"
+    :with_colon_hint(problem) => "{problem.message()}, and a note needs a space after its colon"
     :name_starts_comment => "a name can't start with #, which starts a comment"
     :name_ends_in_colon => "a name can't end in a colon, which starts a note"
     :repeated_picture(name) => "there's already a picture called '{name}'"
@@ -105,6 +107,12 @@ fn parse_statement(text: Str) -> Statement {
     "dated" => :dating(words[0], periods.parse(words[2..]) catch e { fail Problem.bad_date(e) })
     else => fail Problem.not_understood
   }
+}
+
+// A word with a colon in it may have been meant to start a note.
+fn with_any_hint(problem: Problem, text: Str) -> Problem {
+  is_unreadable = problem is :not_understood | :bad_date(:unreadable)
+  if is_unreadable and cut_note(text).0.has(':') { :with_colon_hint(problem) } else { problem }
 }
 
 // A line that isn't blank or a comment.
@@ -242,7 +250,8 @@ fn read_line(line_number: Int, bytes: [u8]) -> Line? {
     fail Problem.not_a_comment
   }
 
-  Line { statement: parse_statement(text), source: Source { line_number, text } }
+  statement = parse_statement(text) catch problem { fail with_any_hint(problem, text) }
+  Line { statement, source: Source { line_number, text } }
 }
 
 // What the file has at this number, unless that's blank, a comment or a mistake.

@@ -196,6 +196,33 @@ test "a line that isn't understood is a mistake" {
   expect mistakes_in("picture a\npicture b\n{line}") == [(3, :not_understood)]
 }
 
+test "only an unreadable line or date with a colon in one of its words gets the hint about notes" {
+  note = each("", ":", ": at 10:15")
+  lines = [
+    "a:b",
+    "picture b :note",
+    "a:b befor a",
+    "a dated 1900:postmark",
+    "a:b dated 19",
+    "a befor a",
+    "a dated 19",
+    "a:b dated 1901 to 1900",
+    "a before a:why",
+  ]
+
+  expect mistakes_in("picture a\n" + lines.map(line => "{line}{note}\n").join("")) == [
+    (2, :with_colon_hint(:not_understood)),
+    (3, :with_colon_hint(:not_understood)),
+    (4, :with_colon_hint(:not_understood)),
+    (5, :with_colon_hint(:bad_date(:unreadable))),
+    (6, :with_colon_hint(:bad_date(:unreadable))),
+    (7, :not_understood),
+    (8, :bad_date(:unreadable)),
+    (9, :bad_date(:backwards)),
+    (10, :unknown_picture("a:why")),
+  ]
+}
+
 test "every mistake is reported, in order" {
   file = concat(["a before z\npicture a\npicture #1\na dated 19\na dated 1901 to 1900\n", [0xe1]])
   expect mistakes_in(file) == [

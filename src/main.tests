@@ -101,9 +101,15 @@ test "a colon inside a word doesn't cut a name or a date short" with scenarios {
       == refusal("photo-order: line 3: there's no picture called '1975:13'\n")
 
     input = "picture quay\npicture mill\nquay dated 1900:1910\nmill dated 1905\n"
-    result = run_command("", input: input)
-    expect result.exit_code == 2 and result.stdout == ""
-    expect result.stderr.starts_with("photo-order: line 3: expected a real date")
+    expect run_command("", input: input) == refusal(
+      "photo-order: line 3: expected a real date such as '1905', 'June 1905', '14 June 1905', "
+        + "'1890 to 1895', '1900 or earlier' or '1900 or later', "
+        + "and a note needs a space after its colon\n"
+    )
+    expect run_command("", input: "picture quay:Turf boats\npicture mill\n") == refusal(
+      "photo-order: line 1: expected 'picture A', 'A before B', 'A after B' or 'A dated 1905', "
+        + "and a note needs a space after its colon\n"
+    )
   })
 }
 
