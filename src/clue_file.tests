@@ -196,6 +196,70 @@ test "a line that isn't understood is a mistake" {
   expect mistakes_in("picture a\npicture b\n{line}") == [(3, :not_understood)]
 }
 
+// All that a line may say, if its only date is 14 June 1905, written to the day, month or year.
+fn is_a_whole_line(words: [Str]) -> Bool {
+  dates = ["1905", "June 1905", "14 June 1905"]
+  match words {
+    ["picture", _] | [_, "before" | "after", _] => true
+    [_, "dated", ..] => {
+      written = words[2..].join(" ")
+      dates.any(date => {
+        written.strip_prefix(date) is some(rest)
+          and (rest is "" | " or earlier" | " or later" or dates.any(end => rest == " to {end}"))
+      })
+    }
+    else => false
+  }
+}
+
+const whole_lines: List<Text> = [
+  "picture a",
+  "a before b",
+  "a after b",
+  "a dated 1905",
+  "a dated June 1905",
+  "a dated 14 June 1905",
+  "a dated 1905 to 14 June 1905",
+  "a dated 14 June 1905 to 1905",
+  "a dated 14 June 1905 to 14 June 1905",
+  "a dated 1905 or earlier",
+  "a dated 14 June 1905 or later",
+]
+
+const extra_words: List<Text> =
+  "c and the # , (?) c:d picture before after dated 14 June 1905 to or earlier later".words()
+    .map(word => copy word)
+
+fn is_accepted(line: Str) -> Bool {
+  _ = read_line(1, line) catch _ { return false }
+  true
+}
+
+// Puts the extra words at each place in each kind of line.
+fn expect_none_ignored(extras: [Str]) {
+  for line in whole_lines {
+    words = line.words().list()
+    for at in 0..=words.size {
+      longer = words[..at] + extras + words[at..]
+      for note in ["", ": and c"] {
+        expect is_accepted(longer.join(" ") + note) == (longer[0] == "#" or is_a_whole_line(longer))
+      }
+    }
+  }
+}
+
+test "one or two extra words anywhere in a line are refused, unless they make another whole line" {
+  first = extra_words[each(0..extra_words.size)]
+  expect_none_ignored([first])
+  for second in extra_words { expect_none_ignored([first, second]) }
+}
+
+type Picks = List<u8> where it.size <= 20
+
+test "no longer run of extra words is ignored either" (picks: Picks) {
+  expect_none_ignored(picks.map(pick => extra_words[Int(pick) % extra_words.size][..]))
+}
+
 test "only an unreadable line or date with a colon in one of its words gets the hint about notes" {
   note = each("", ":", ": at 10:15")
   lines = [

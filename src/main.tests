@@ -140,6 +140,16 @@ test "a name with a colon is printed whole" with scenarios {
   })
 }
 
+test "a line with words left over gives no report" with scenarios {
+  with_tool(() => {
+    expected = "expected 'picture A', 'A before B', 'A after B' or 'A dated 1905'\n"
+    input = "picture works\npicture spire\npicture fair\nfair after works and spire\n"
+    expect run_command("", input: input) == refusal("photo-order: line 4: {expected}")
+    expect run_command("", input: "picture Main Street fair\npicture quay\n")
+      == refusal("photo-order: line 1: {expected}")
+  })
+}
+
 test "a reader that goes away ends the tool with 141" with scenarios {
   with_tool(() => {
     process = start_command("clues")
