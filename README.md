@@ -68,12 +68,14 @@ The exit code is 0 for a report, 1 for a contradiction, 2 for input that can't b
 
 These hold for any clues, on runs that finish. `stet prove --list-claims` lists the claims behind them.
 
-Reading the file (src/clue_file.stet):
+Reading the file (src/clue_file.stet and src/periods.stet):
 
 - If a file is accepted, every line that isn't blank or a comment has become a picture or a clue. No clue is made up, each is about the pictures that its line names, and each keeps that line's number and text.
+- A line is skipped as a comment only if it starts with one or more `#`, followed by a space or the end of the line. Of any other line, only a note is set aside, and that starts at the first colon that's followed by a space or the end of the line.
+- No word before a note is ignored. In a line that's accepted, each one is a name, a keyword or a part of a date, in one of the forms above.
 - No picture is made up, and no two have names that match.
 
-That proof stops short of where a line ends, what its words and dates mean, which names match, and that a good file is accepted. Those are only tested.
+That proof stops short of where a line ends, what counts as a space after a `#` or a colon, which words are years and months, which days a date covers, which names match, and that a good file is accepted. Those are only tested.
 
 Counting (src/orders.stet, src/findings.stet and src/proofs/promises.stet):
 
@@ -105,7 +107,7 @@ The command stops with an error and exit code 101 if one of these fails, and pri
 
 ### Only tested
 
-- Splitting the file into lines, reading a line's words and dates, refusing hidden characters, which names match, and the list of mistakes in a file that's refused.
+- Splitting the file into lines, what counts as a space after a `#` or a colon, what a date means, refusing hidden characters and names that start with `#` or end in a colon, which names match, and the list of mistakes in a file that's refused.
 - That the loops come shortest first, and that no contradiction is left among the steps that aren't shown.
 - Rounding, the exit codes, and the rest of the report: that each name, number and quoted line is printed in its place, and that the first of the best questions is the one asked.
 

@@ -82,13 +82,40 @@ fn cut_note(text: Str) -> (Str, Str?) {
   (text, none)
 }
 
+// Words are trimmed as lines are, or a no-break space could hide the # at the start of a name.
+fn words_in(text: Str) -> List<Str> {
+  // Only spaces are left out. An edit that dropped a word here would get past the other claims.
+  claim result == text.words().map(word => unicode.trim(word)).filter(word => word.size > 0)
+
+  text.words().map(word => unicode.trim(word)).filter(word => not word.is_empty())
+}
+
+// True if these words say the statement, and none of them is left over.
+spec fn Statement.uses_all(self, words: [Str]) -> Bool {
+  match self {
+    :picture(label) =>
+      words is [keyword, name] and keyword.equals_no_case_ascii("picture") and name == label.name
+    :sequence(earlier, later) => words is [one, keyword, other] and match keyword.lower_ascii() {
+      "before" => one == earlier and other == later
+      "after" => one == later and other == earlier
+      else => false
+    }
+    :dating(name, period) => words is [subject, keyword, ..]
+      and subject == name
+      and keyword.lower_ascii() == "dated"
+      and periods.parse(words[2..]) returns written
+      and written == period
+  }
+}
+
 fn parse_statement(text: Str) -> Statement {
+  // No word before the note is ignored.
+  claim if succeeds { result.uses_all(words_in(cut_note(text).0)) }
+
   (head, note) = cut_note(text)
+  words = words_in(head)
 
-  // Words are trimmed as lines are, or a no-break space could hide the # at the start of a name.
-  words = head.words().map(word => unicode.trim(word)).filter(word => not word.is_empty())
-
-  // A hidden character could do that too, or make two names of one.
+  // A hidden character could hide the # at the start of a name, or make two names of one.
   for word in words {
     if word.chars.any(is_hidden) { fail Problem.hidden_character(word) }
   }
@@ -241,6 +268,11 @@ fn read_line(line_number: Int, bytes: [u8]) -> Line? {
       some(line) =>
         line.source.line_number == line_number and line.source.text == unicode.trim(written)
     }
+  }
+
+  // What it says is read from the whole of that text.
+  claim if succeeds and result is some(line) {
+    parse_statement(line.source.text) returns statement and statement == line.statement
   }
 
   text = unicode.trim(bytes.utf8() else fail Problem.not_utf8)

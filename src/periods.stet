@@ -53,8 +53,30 @@ fn parse_date(words: [Str]) -> Period? {
 
 fn read_date(words: [Str]) -> Period { parse_date(words) else fail Problem.unreadable }
 
+// True if the words are a year, with at most a month before it and a day before that.
+spec fn is_one_date(words: [Str]) -> Bool {
+  1 <= words.size <= 3
+    and parse_year(words[words.size - 1]) is not none
+    and (words.size < 2 or parse_month(words[words.size - 2]) is not none)
+    and (words.size < 3 or words[0].parse_digits(10) is not none)
+}
+
+// True if the words are "to DATE", "or earlier" or "or later".
+spec fn is_other_end(words: [Str]) -> Bool {
+  (words is [keyword, ..] and keyword.lower_ascii() == "to" and is_one_date(words[1..]))
+    or (words is [keyword, direction]
+      and keyword.lower_ascii() == "or"
+      and direction.lower_ascii() is "earlier" | "later")
+}
+
 // Reads "DATE", "DATE to DATE", "DATE or earlier" or "DATE or later".
 pub fn parse(words: [Str]) -> Period {
+  // Every word has its place in one of those forms, so none is left over.
+  claim if succeeds {
+    is_one_date(words)
+      or any at in 0..words.size { is_one_date(words[..at]) and is_other_end(words[at..]) }
+  }
+
   at = words.find_where(word => word.lower_ascii() is "to" | "or") else return read_date(words)
   start = read_date(words[..at])
   if words[at].equals_no_case_ascii("to") {
