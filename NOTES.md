@@ -10,6 +10,7 @@ None.
 4. For any pair, the counts of the two orderings sum exactly to the total.
 5. A position is listed for a picture exactly when some consistent order puts it there.
 6. The pair to research next is still open, and no other pair is sure to narrow the orders more.
+7. Every word outside a comment or a note is used, or its line is refused.
 
 ## Other rules
 - The most useful pair is the one nearest to an even split, which leaves the fewest orders after its less helpful answer.
