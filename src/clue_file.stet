@@ -163,7 +163,7 @@ spec fn Line.gives_sequence(self, clue: Sequence, labels: [Label]) -> Bool {
 spec fn Line.gives_dating(self, clue: Dating, labels: [Label]) -> Bool {
   clue.source == @source
     and @statement is :dating(name, period)
-    and is_called(labels, clue.picture, name)
+    and is_called(labels, clue.subject, name)
     and clue.period == period
 }
 
@@ -228,7 +228,7 @@ fn Builder.add(edit self, line: Line) {
     :picture(label) => @add_picture(label)
     :sequence(earlier, later) =>
       @sequences.push(Sequence { earlier: @find(earlier), later: @find(later), source })
-    :dating(name, period) => @datings.push(Dating { picture: @find(name), period, source })
+    :dating(name, period) => @datings.push(Dating { subject: @find(name), period, source })
   }
 }
 
@@ -349,7 +349,7 @@ pub fn parse(file: [u8]) -> Evidence {
     every index, bytes in split_lines(file) {
       read_line(index + 1, bytes) returns found
         and if found is some(line) {
-          line.is_among(result.labels, result.sequences, result.datings)
+          line.is_among(result.pictures, result.sequences, result.datings)
         }
     }
   }
@@ -358,20 +358,20 @@ pub fn parse(file: [u8]) -> Evidence {
   claim if succeeds {
     every clue in result.sequences {
       line_at(split_lines(file), clue.source.line_number) is some(line)
-        and line.gives_sequence(clue, result.labels)
+        and line.gives_sequence(clue, result.pictures)
     }
   }
 
   claim if succeeds {
     every clue in result.datings {
       line_at(split_lines(file), clue.source.line_number) is some(line)
-        and line.gives_dating(clue, result.labels)
+        and line.gives_dating(clue, result.pictures)
     }
   }
 
   // No picture is made up or there twice, either of which would multiply the orders.
   claim if succeeds {
-    every label in result.labels {
+    every label in result.pictures {
       any number: Int {
         line_at(split_lines(file), number) is some(line) and line.statement == :picture(label)
       }
@@ -379,9 +379,9 @@ pub fn parse(file: [u8]) -> Evidence {
   }
 
   claim if succeeds {
-    every j in 0..result.labels.size {
+    every j in 0..result.pictures.size {
       every i in 0..j {
-        name_key(result.labels[i].name) != name_key(result.labels[j].name)
+        name_key(result.pictures[i].name) != name_key(result.pictures[j].name)
       }
     }
   }
@@ -396,5 +396,5 @@ pub fn parse(file: [u8]) -> Evidence {
     fail Mistakes { list: mistakes.sorted_by(each => each.line_number) }
   }
 
-  Evidence { labels: builder.labels, sequences: builder.sequences, datings: builder.datings }
+  Evidence { pictures: builder.labels, sequences: builder.sequences, datings: builder.datings }
 }

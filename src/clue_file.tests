@@ -15,14 +15,14 @@ test "reads pictures, clues and dates, and keeps each clue's line" {
     "# The box\n\npicture a: Quay: low tide\n  b AFTER a: why \npicture b\nb dated June 1905\n"
   )
 
-  expect evidence.labels
+  expect evidence.pictures
     == [Label { name: "a", description: "Quay: low tide" }, Label { name: "b", description: "" }]
   expect evidence.sequences == [
     Sequence { earlier: 0, later: 1, source: Source { line_number: 4, text: "b AFTER a: why" } },
   ]
   source = Source { line_number: 6, text: "b dated June 1905" }
   expect evidence.datings
-    == [Dating { picture: 1, period: periods.parse(["June", "1905"]), source }]
+    == [Dating { subject: 1, period: periods.parse(["June", "1905"]), source }]
 }
 
 test "a name matches in any case, and however its fada was typed" {
@@ -111,7 +111,7 @@ test "only a space after a colon sets the rest of a line aside" {
 
 test "a name may hold a colon anywhere but at its end" {
   name = each("1975:12", ":a", "a::b", "a:#", "é:é")
-  expect parse("picture {name}: at 10:15: dawn").labels
+  expect parse("picture {name}: at 10:15: dawn").pictures
     == [Label { name, description: "at 10:15: dawn" }]
   expect pairs_in("picture a\npicture {name}:\n{name} before a\na before {name}:\u{3000}why")
     == [(1, 0), (0, 1)]
@@ -160,9 +160,9 @@ fn invisible_characters() -> List<Char> {
 fn meaning(file: Str) -> (List<Text>, List<(Picture, Picture)>, List<(Picture, Period)>)? {
   evidence = parse(file) catch _ { return none }
   (
-    evidence.labels.map(label => copy label.name),
+    evidence.pictures.map(label => copy label.name),
     evidence.sequences.map(clue => (clue.earlier, clue.later)),
-    evidence.datings.map(clue => (clue.picture, clue.period)),
+    evidence.datings.map(clue => (clue.subject, clue.period)),
   )
 }
 
@@ -318,7 +318,7 @@ test "after any damage, each line that isn't blank or a comment is used, or the 
   }
 
   lines = unicode.split_where(file.utf8_lossy(), ends_a_line).map(line => copy line.trim())
-  expect evidence.labels.size + evidence.sequences.size + evidence.datings.size
+  expect evidence.pictures.size + evidence.sequences.size + evidence.datings.size
     == lines.count(line => line.words().first() is some(word) and word.count("#") < word.size)
 }
 
@@ -347,7 +347,7 @@ test "a good file is accepted with every clue on its own line, however its lines
       :before(a, b) => sequences.push(Sequence { earlier: a, later: b, source })
       :after(a, b) => sequences.push(Sequence { earlier: b, later: a, source })
       :dated(a) =>
-        datings.push(Dating { picture: a, period: periods.parse(["1900", "or", "later"]), source })
+        datings.push(Dating { subject: a, period: periods.parse(["1900", "or", "later"]), source })
     }
   }
 

@@ -11,13 +11,13 @@ pub data Source { line_number: Int, text: Text }
 pub data Sequence { earlier: Picture, later: Picture, source: Source }
 
 // A clue about when one picture was taken.
-pub data Dating { picture: Picture, period: Period, source: Source }
+pub data Dating { subject: Picture, period: Period, source: Source }
 
-// A Picture is an index into `labels`.
-pub data Evidence { labels: List<Label>, sequences: List<Sequence>, datings: List<Dating> }
-  where labels.size <= max_pictures,
-    every clue in sequences { clue.earlier < labels.size and clue.later < labels.size },
-    every clue in datings { clue.picture < labels.size }
+// A Picture is an index into `pictures`.
+pub data Evidence { pictures: List<Label>, sequences: List<Sequence>, datings: List<Dating> }
+  where pictures.size <= max_pictures,
+    every clue in sequences { clue.earlier < pictures.size and clue.later < pictures.size },
+    every clue in datings { clue.subject < pictures.size }
 
 pub type Reason = stated(Source) | dated(earlier: Source, later: Source)
 
@@ -28,7 +28,7 @@ pub data Link { earlier: Picture, later: Picture, reason: Reason }
 pub spec fn Evidence.demands(self, a: Int, b: Int) -> Bool {
   (any clue in @sequences { clue.earlier == a and clue.later == b }) or any one in @datings {
     any other in @datings {
-      one.picture == a and other.picture == b and one.period.last < other.period.first
+      one.subject == a and other.subject == b and one.period.last < other.period.first
     }
   }
 }
@@ -40,9 +40,9 @@ pub spec fn Evidence.supports(self, link: Link) -> Bool {
       clue.source == source and clue.earlier == link.earlier and clue.later == link.later
     }
     :dated(earlier, later) => any one in @datings {
-      one.source == earlier and one.picture == link.earlier and any other in @datings {
+      one.source == earlier and one.subject == link.earlier and any other in @datings {
         other.source == later
-          and other.picture == link.later
+          and other.subject == link.later
           and one.period.last < other.period.first
       }
     }
@@ -51,11 +51,11 @@ pub spec fn Evidence.supports(self, link: Link) -> Bool {
 
 // True if `order` has each picture once, and goes against no clue and no date.
 pub spec fn Evidence.allows(self, order: [Int]) -> Bool {
-  is_order(@labels.size, order)
+  is_order(@pictures.size, order)
     and (every clue in @sequences { is_before(order, clue.earlier, clue.later) })
     and every one in @datings {
       every other in @datings {
-        if one.period.last < other.period.first { is_before(order, one.picture, other.picture) }
+        if one.period.last < other.period.first { is_before(order, one.subject, other.subject) }
       }
     }
 }
@@ -74,8 +74,8 @@ fn Evidence.reason(self, earlier: Picture, later: Picture) -> Reason? {
     return :stated(clue.source)
   }
 
-  ends_first = try @datings.filter(clue => clue.picture == earlier).min_by(clue => clue.period.last)
-  starts_last = try @datings.filter(clue => clue.picture == later).max_by(clue => clue.period.first)
+  ends_first = try @datings.filter(clue => clue.subject == earlier).min_by(clue => clue.period.last)
+  starts_last = try @datings.filter(clue => clue.subject == later).max_by(clue => clue.period.first)
   if not ends_first.period.is_wholly_before(starts_last.period) { return none }
   :dated(ends_first.source, starts_last.source)
 }
@@ -97,18 +97,18 @@ pub fn Evidence.links(self) -> List<Link> {
   claim every link in result { @demands(link.earlier, link.later) }
   claim every link in result { @supports(link) }
   claim one_for_each_pair(result)
-  claim every a in 0..@labels.size {
-    every b in 0..@labels.size {
+  claim every a in 0..@pictures.size {
+    every b in 0..@pictures.size {
       if @demands(a, b) { is_linked(result, a, b) }
     }
   }
 
   var links = List<Link>()
-  for earlier in 0..@labels.size {
+  for earlier in 0..@pictures.size {
     invariant every link in links { @supports(link) }
     invariant every link in links { @reason(link.earlier, link.later) == some(link.reason) }
 
-    for later in 0..@labels.size {
+    for later in 0..@pictures.size {
       if @reason(earlier, later) is some(reason) { links.push(Link { earlier, later, reason }) }
     }
   }
@@ -117,16 +117,16 @@ pub fn Evidence.links(self) -> List<Link> {
 }
 
 pub fn Evidence.constraints(self) -> Constraints {
-  claim result.size == @labels.size
-  claim every a in 0..@labels.size {
-    every b in 0..@labels.size { result.demands(a, b) == @demands(a, b) }
+  claim result.size == @pictures.size
+  claim every a in 0..@pictures.size {
+    every b in 0..@pictures.size { result.demands(a, b) == @demands(a, b) }
   }
 
-  var constraints = Constraints.new(@labels.size)
+  var constraints = Constraints.new(@pictures.size)
   links = @links()
   for at, link in links {
-    invariant every a in 0..@labels.size {
-      every b in 0..@labels.size { constraints.demands(a, b) == is_linked(links[..at], a, b) }
+    invariant every a in 0..@pictures.size {
+      every b in 0..@pictures.size { constraints.demands(a, b) == is_linked(links[..at], a, b) }
     }
 
     constraints.add(link.earlier, link.later)

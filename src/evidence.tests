@@ -8,18 +8,18 @@ fn labels(count: Size) -> List<Label> {
 }
 
 fn dating(picture: Picture, first: Int, last: Int, line_number: Int = 0) -> Dating {
-  Dating { picture, period: Period { first, last }, source: line(line_number) }
+  Dating { subject: picture, period: Period { first, last }, source: line(line_number) }
 }
 
 test "a link names the tightest of a picture's dates" {
   datings = [dating(0, 0, 9, 1), dating(0, 0, 4, 2), dating(1, 3, 9, 3), dating(1, 5, 9, 4)]
-  evidence = Evidence { labels: labels(2), sequences: [], datings }
+  evidence = Evidence { pictures: labels(2), sequences: [], datings }
   expect evidence.links() == [Link { earlier: 0, later: 1, reason: :dated(line(2), line(4)) }]
 }
 
 test "two dates for one picture that can't both be true link it to itself" {
   datings = [dating(0, 5, 9, 1), dating(0, 0, 4, 2)]
-  evidence = Evidence { labels: labels(1), sequences: [], datings }
+  evidence = Evidence { pictures: labels(1), sequences: [], datings }
   expect evidence.links() == [Link { earlier: 0, later: 0, reason: :dated(line(2), line(1)) }]
 }
 
@@ -34,7 +34,7 @@ test "an order counts exactly when its pictures can be given days that fit every
   spans = dated.first_items(4)
     .map(((picture, first, length)) => (Int(picture), Int(first), first + length))
   evidence = Evidence {
-    labels: labels(4),
+    pictures: labels(4),
     sequences: pairs.map(((earlier, later)) => Sequence { earlier, later, source: line(0) }),
     datings: spans.map(((picture, first, last)) => dating(picture, first, last)),
   }

@@ -43,7 +43,7 @@ pub fn find(evidence: Evidence) -> List<Loop> {
   }
 
   var links = evidence.links(), loops = List<Loop>()
-  while shortest_loop(evidence.labels.size, links) is some(found) {
+  while shortest_loop(evidence.pictures.size, links) is some(found) {
     invariant every link in links {
       evidence.demands(link.earlier, link.later) and evidence.supports(link)
     }

@@ -52,7 +52,7 @@ fn main() -> u8 {
     return exit_bad_input
   }
 
-  if evidence.labels.is_empty() {
+  if evidence.pictures.is_empty() {
     return complain(exit_bad_input, "there are no pictures: list each one as 'picture NAME'")
   }
 

@@ -10,10 +10,10 @@ import ./orders { Count, Picture, Tally }
 // A clue file may have been passed around, so its text isn't allowed to control the terminal.
 fn printable(text: Str) -> Text { printf.replace_control_chars(text.replace("\t", " ")) }
 
-fn name(evidence: Evidence, picture: Picture) -> Text { printable(evidence.labels[picture].name) }
+fn name(evidence: Evidence, picture: Picture) -> Text { printable(evidence.pictures[picture].name) }
 
 fn description(evidence: Evidence, picture: Picture) -> Text {
-  printable(evidence.labels[picture].description)
+  printable(evidence.pictures[picture].description)
 }
 
 fn indented_table(rows: [List<Text>], alignments: [unicode.Align]) -> Text {
@@ -25,7 +25,7 @@ fn order_count(count: Count) -> Text {
 }
 
 fn summary(evidence: Evidence, tally: Tally) -> Text {
-  pictures = evidence.labels.size.with_noun("picture")
+  pictures = evidence.pictures.size.with_noun("picture")
   clues = (evidence.sequences.size + evidence.datings.size).with_noun("clue")
   "{pictures}, {clues}, {order_count(tally.total)} possible.\n"
 }

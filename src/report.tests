@@ -70,7 +70,7 @@ test "a pair that only one order disputes stays open" {
 // A file can't give such a name, but the report doesn't count on that.
 fn with_escape_in_name(file: Str) -> Evidence {
   var evidence = clue_file.parse(file)
-  evidence.labels[0].name += "\u{1b}[2J"
+  evidence.pictures[0].name += "\u{1b}[2J"
   evidence
 }
 

@@ -15,7 +15,7 @@ pub proof fn each_consistent_order_counts_once(evidence: Evidence, order: List<I
 }
 
 pub proof fn the_sides_of_a_pair_sum_to_the_total(evidence: Evidence, a: Picture, b: Picture) {
-  require a != b, a < evidence.labels.size, b < evidence.labels.size
+  require a != b, a < evidence.pictures.size, b < evidence.pictures.size
   claim if outcome(evidence) returns found {
     if found is :consistent(tally) { tally.before[a][b] + tally.before[b][a] == tally.total }
   }
@@ -28,7 +28,7 @@ pub proof fn the_sides_of_a_pair_sum_to_the_total(evidence: Evidence, a: Picture
 }
 
 pub proof fn definitely_means_in_every_order(evidence: Evidence, a: Picture, b: Picture) {
-  require a < evidence.labels.size, b < evidence.labels.size
+  require a < evidence.pictures.size, b < evidence.pictures.size
   claim if outcome(evidence) returns found {
     if found is :consistent(tally) {
       is_definitely_earlier(tally, a, b)
@@ -38,7 +38,7 @@ pub proof fn definitely_means_in_every_order(evidence: Evidence, a: Picture, b: 
 }
 
 pub proof fn possible_means_in_some_order(evidence: Evidence, picture: Picture, position: Int) {
-  require picture < evidence.labels.size, 0 <= position < evidence.labels.size
+  require picture < evidence.pictures.size, 0 <= position < evidence.pictures.size
   claim if outcome(evidence) returns found {
     if found is :consistent(tally) {
       possible_positions(tally, picture).has(position)
@@ -50,7 +50,7 @@ pub proof fn possible_means_in_some_order(evidence: Evidence, picture: Picture, 
 // The harm to avoid: if the clues are all true, then nothing that's found goes against the order in
 // which the pictures were really taken, whatever that was.
 pub proof fn true_clues_never_mislead(evidence: Evidence, truth: List<Int>, i: Int, j: Int) {
-  require evidence.allows(truth), 0 <= i <= j < evidence.labels.size
+  require evidence.allows(truth), 0 <= i <= j < evidence.pictures.size
   claim if outcome(evidence) returns found {
     found is :consistent(tally)
       and possible_positions(tally, truth[i]).has(i)
