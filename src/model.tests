@@ -26,6 +26,12 @@ pub fn consistent_orders(size: Int, pairs: [(Int, Int)]) -> List<List<Int>> {
   all_orders(size).filter(order => pairs.all(((a, b)) => is_before(order, a, b)))
 }
 
+// The different orders of the pictures that these timelines have, sorted. The events are numbered
+// from `pictures` up.
+pub fn without_events(timelines: [List<Int>], pictures: Int) -> List<List<Int>> {
+  Set.of(timelines.map(timeline => timeline.filter(each => each < pictures))).keys().sorted()
+}
+
 // True if the pictures can be given days from 0 on, which never go back, and are within each
 // (picture, first, last). It walks through the calendar, and doesn't compare one span with another.
 pub fn can_be_dated(order: [Int], spans: [(Int, Int, Int)]) -> Bool {

@@ -1,0 +1,46 @@
+import ./model
+
+fn precedence_of(size: Size, pairs: [(Int, Int)]) -> Precedence {
+  var precedence = Precedence.new(size)
+  for (earlier, later) in pairs { precedence.add(earlier, later) }
+  precedence
+}
+
+fn Precedence.pairs(self) -> List<(Int, Int)> {
+  List.filled_by(@size * @size, i => (i / @size, i % @size)).filter(((a, b)) => @demands(a, b))
+}
+
+test "a chain through events joins its two ends, and sharing an event joins nothing" {
+  expect precedence_of(5, [(1, 4), (4, 2), (2, 3), (3, 0)]).among_first(2)?.pairs() == [(1, 0)]
+  expect precedence_of(4, [(0, 2), (1, 2), (3, 0), (3, 1)]).among_first(2)?.pairs() == []
+}
+
+test "a loop of events alone leaves no order of the pictures" {
+  expect precedence_of(3, [(1, 2), (2, 1)]).among_first(1) is none
+}
+
+fn expect_model(size: Size, kept: Size, pairs: [(Int, Int)]) {
+  precedence = precedence_of(size, pairs)
+  timelines = model.consistent_orders(size, pairs)
+  expect precedence.has_loop() == timelines.is_empty()
+
+  orders = precedence.among_first(kept).map(left => model.consistent_orders(kept, left.pairs()))
+  expect (orders else []).sorted() == model.without_events(timelines, kept)
+}
+
+test "every set of demands on three matches the model, however many are kept" {
+  pairs = List.filled_by(9, i => (i / 3, i % 3))
+  kept = each(0..=3)
+  for chosen in 0..512 {
+    expect_model(3, kept, pairs.filter(((a, b)) => (chosen >> (3 * a + b)) & 1 == 1))
+  }
+}
+
+type OneOfSix = Int where 0 <= it < 6
+
+// Most random demands contradict each other, so these are turned to agree with one order.
+test "demands on six match the model" (kept: OneOfSix, pairs: List<(OneOfSix, OneOfSix)>) {
+  truth = [4, 1, 5, 0, 3, 2]
+  distinct = pairs.filter(((a, b)) => a != b)
+  expect_model(6, kept, distinct.map(((a, b)) => (truth[min(a, b)], truth[max(a, b)])))
+}
