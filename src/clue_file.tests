@@ -1,3 +1,5 @@
+import ./evidence { Subject }
+
 fn mistakes_in(file: [u8]) -> List<(Int, Problem)> {
   _ = parse(file) catch e {
     return e.list.map(mistake => (mistake.line_number, mistake.problem))
@@ -6,7 +8,7 @@ fn mistakes_in(file: [u8]) -> List<(Int, Problem)> {
   []
 }
 
-fn pairs_in(file: Str) -> List<(Picture, Picture)> {
+fn pairs_in(file: Str) -> List<(Subject, Subject)> {
   parse(file).sequences.map(clue => (clue.earlier, clue.later))
 }
 
@@ -157,7 +159,7 @@ fn invisible_characters() -> List<Char> {
 }
 
 // The names and the clues, or none if the file is refused.
-fn meaning(file: Str) -> (List<Text>, List<(Picture, Picture)>, List<(Picture, Period)>)? {
+fn meaning(file: Str) -> (List<Text>, List<(Subject, Subject)>, List<(Subject, Period)>)? {
   evidence = parse(file) catch _ { return none }
   (
     evidence.pictures.map(label => copy label.name),

@@ -1,28 +1,45 @@
-// The pictures and the clues about them, and which picture each clue puts before which.
-import ./orders { Constraints, Picture, is_before, is_order, max_pictures }
+// The pictures, the events and the clues about them, and which each clue puts before which.
+import ./orders { Constraints, is_before, is_order, max_pictures }
 import ./periods { Period }
+import ./precedence { Precedence, agree }
+
+pub const max_events = 100
+
+// A picture or an event. The pictures are numbered first, so a Picture is its own Subject.
+pub type Subject = Size
 
 pub data Label { name: Text, description: Text }
 
 // The line that a clue came from, as it was written.
 pub data Source { line_number: Int, text: Text }
 
-// A clue that one picture was taken before another.
-pub data Sequence { earlier: Picture, later: Picture, source: Source }
+// A clue that one picture or event came before another.
+pub data Sequence { earlier: Subject, later: Subject, source: Source }
 
-// A clue about when one picture was taken.
-pub data Dating { subject: Picture, period: Period, source: Source }
+// A clue about when a picture was taken, or an event happened.
+pub data Dating { subject: Subject, period: Period, source: Source }
 
-// A Picture is an index into `pictures`.
-pub data Evidence { pictures: List<Label>, sequences: List<Sequence>, datings: List<Dating> }
+pub data Evidence {
+  pictures: List<Label>,
+  events: List<Label> = [],
+  sequences: List<Sequence>,
+  datings: List<Dating>,
+}
   where pictures.size <= max_pictures,
-    every clue in sequences { clue.earlier < pictures.size and clue.later < pictures.size },
-    every clue in datings { clue.subject < pictures.size }
+    events.size <= max_events,
+    every clue in sequences { max(clue.earlier, clue.later) < pictures.size + events.size },
+    every clue in datings { clue.subject < pictures.size + events.size }
+
+pub fn Evidence.subject_count(self) -> Size { @pictures.size + @events.size }
+
+pub fn Evidence.label(self, subject: Subject) -> read Label {
+  if subject < @pictures.size { @pictures[subject] } else { @events[subject - @pictures.size] }
+}
 
 pub type Reason = stated(Source) | dated(earlier: Source, later: Source)
 
-// Two pictures that the clues put in order directly, and not by way of a third.
-pub data Link { earlier: Picture, later: Picture, reason: Reason }
+// Two subjects that the clues put in order directly, and not by way of a third.
+pub data Link { earlier: Subject, later: Subject, reason: Reason }
 
 // True if a clue, or two dates, put `a` before `b`.
 pub spec fn Evidence.demands(self, a: Int, b: Int) -> Bool {
@@ -33,7 +50,7 @@ pub spec fn Evidence.demands(self, a: Int, b: Int) -> Bool {
   }
 }
 
-// True if the link's lines are clues, about its two pictures, that put them that way round.
+// True if the link's lines are clues, about its two subjects, that put them that way round.
 pub spec fn Evidence.supports(self, link: Link) -> Bool {
   match link.reason {
     :stated(source) => any clue in @sequences {
@@ -49,24 +66,31 @@ pub spec fn Evidence.supports(self, link: Link) -> Bool {
   }
 }
 
-// True if `order` has each picture once, and goes against no clue and no date.
-pub spec fn Evidence.allows(self, order: [Int]) -> Bool {
-  is_order(@pictures.size, order)
-    and (every clue in @sequences { is_before(order, clue.earlier, clue.later) })
+// True if `timeline` has each picture and each event once, and goes against no clue and no date.
+pub spec fn Evidence.allows_timeline(self, timeline: [Int]) -> Bool {
+  is_order(@subject_count(), timeline)
+    and (every clue in @sequences { is_before(timeline, clue.earlier, clue.later) })
     and every one in @datings {
       every other in @datings {
-        if one.period.last < other.period.first { is_before(order, one.subject, other.subject) }
+        if one.period.last < other.period.first { is_before(timeline, one.subject, other.subject) }
       }
     }
 }
 
-// No clue is dropped on its way to the count, and none is made up.
-pub proof fn constraints_mean_the_clues(evidence: Evidence, order: List<Int>) {
-  claim evidence.constraints().allows(order) == evidence.allows(order)
+// True if `order` has each picture once, and the events can be fitted into it.
+pub spec fn Evidence.allows(self, order: [Int]) -> Bool {
+  is_order(@pictures.size, order) and any timeline: List<Int> {
+    @allows_timeline(timeline) and agree(@pictures.size, order, timeline)
+  }
 }
 
-// A picture with two dates that can't both be true is earlier than itself, which is a loop.
-fn Evidence.reason(self, earlier: Picture, later: Picture) -> Reason? {
+// No clue is dropped on its way to the count, and none is made up.
+pub proof fn constraints_mean_the_clues(evidence: Evidence, order: List<Int>) {
+  claim evidence.allows(order) == (evidence.constraints() is some(found) and found.allows(order))
+}
+
+// A subject with two dates that can't both be true is earlier than itself, which is a loop.
+fn Evidence.reason(self, earlier: Subject, later: Subject) -> Reason? {
   claim (result is not none) == @demands(earlier, later)
   claim if result is some(reason) { @supports(Link { earlier, later, reason }) }
 
@@ -97,18 +121,18 @@ pub fn Evidence.links(self) -> List<Link> {
   claim every link in result { @demands(link.earlier, link.later) }
   claim every link in result { @supports(link) }
   claim one_for_each_pair(result)
-  claim every a in 0..@pictures.size {
-    every b in 0..@pictures.size {
+  claim every a in 0..@subject_count() {
+    every b in 0..@subject_count() {
       if @demands(a, b) { is_linked(result, a, b) }
     }
   }
 
   var links = List<Link>()
-  for earlier in 0..@pictures.size {
+  for earlier in 0..@subject_count() {
     invariant every link in links { @supports(link) }
     invariant every link in links { @reason(link.earlier, link.later) == some(link.reason) }
 
-    for later in 0..@pictures.size {
+    for later in 0..@subject_count() {
       if @reason(earlier, later) is some(reason) { links.push(Link { earlier, later, reason }) }
     }
   }
@@ -116,20 +140,34 @@ pub fn Evidence.links(self) -> List<Link> {
   links
 }
 
-pub fn Evidence.constraints(self) -> Constraints {
-  claim result.size == @pictures.size
-  claim every a in 0..@pictures.size {
-    every b in 0..@pictures.size { result.demands(a, b) == @demands(a, b) }
+fn Evidence.precedence(self) -> Precedence {
+  claim result.size == @subject_count()
+  claim every a in 0..@subject_count() {
+    every b in 0..@subject_count() { result.demands(a, b) == @demands(a, b) }
   }
 
-  var constraints = Constraints.new(@pictures.size)
+  var precedence = Precedence.new(@subject_count())
   links = @links()
   for at, link in links {
-    invariant every a in 0..@pictures.size {
-      every b in 0..@pictures.size { constraints.demands(a, b) == is_linked(links[..at], a, b) }
+    invariant every a in 0..@subject_count() {
+      every b in 0..@subject_count() { precedence.demands(a, b) == is_linked(links[..at], a, b) }
     }
 
-    constraints.add(link.earlier, link.later)
+    precedence.add(link.earlier, link.later)
+  }
+
+  precedence
+}
+
+// What the clues demand of the pictures alone, or none if they contradict each other.
+pub fn Evidence.constraints(self) -> Constraints? {
+  among_pictures = try @precedence().among_first(@pictures.size)
+  if among_pictures.has_loop() { return none }
+  var constraints = Constraints.new(@pictures.size)
+  for earlier in 0..@pictures.size {
+    for later in 0..@pictures.size {
+      if among_pictures.demands(earlier, later) { constraints.add(earlier, later) }
+    }
   }
 
   constraints

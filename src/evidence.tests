@@ -7,8 +7,8 @@ fn labels(count: Size) -> List<Label> {
   List.filled_by(count, i => Label { name: "p{i}", description: "" })
 }
 
-fn dating(picture: Picture, first: Int, last: Int, line_number: Int = 0) -> Dating {
-  Dating { subject: picture, period: Period { first, last }, source: line(line_number) }
+fn dating(subject: Subject, first: Int, last: Int, line_number: Int = 0) -> Dating {
+  Dating { subject, period: Period { first, last }, source: line(line_number) }
 }
 
 test "a link names the tightest of a picture's dates" {
@@ -25,26 +25,28 @@ test "two dates for one picture that can't both be true link it to itself" {
 
 type Few = Int where 0 <= it < 4
 
-test "an order counts exactly when its pictures can be given days that fit every clue" (
+test "an order counts exactly when the events can be fitted in, with days that fit every clue" (
   stated: List<(Few, Few)>,
   dated: List<(Few, Few, Few)>,
 ) {
   // More clues than these nearly always contradict each other.
   pairs = stated.first_items(2).map(((a, b)) => (Int(a), Int(b)))
   spans = dated.first_items(4)
-    .map(((picture, first, length)) => (Int(picture), Int(first), first + length))
-  evidence = Evidence {
-    pictures: labels(4),
-    sequences: pairs.map(((earlier, later)) => Sequence { earlier, later, source: line(0) }),
-    datings: spans.map(((picture, first, last)) => dating(picture, first, last)),
-  }
+    .map(((subject, first, length)) => (Int(subject), Int(first), first + length))
+  sequences = pairs.map(((earlier, later)) => Sequence { earlier, later, source: line(0) })
+  datings = spans.map(((subject, first, last)) => dating(subject, first, last))
+  timelines = model.consistent_orders(4, pairs).filter(order => model.can_be_dated(order, spans))
 
-  expected = model.consistent_orders(4, pairs).filter(order => model.can_be_dated(order, spans))
-  tally = orders.count(evidence.constraints())
-  expect tally.total == expected.size
-  for a in 0..4 {
-    for b in 0..4 {
-      expect tally.before[a][b] == expected.count(o => model.is_before(o, a, b))
+  for size in 1..=4 {
+    evidence = Evidence { pictures: labels(size), events: labels(4 - size), sequences, datings }
+    expected = model.without_events(timelines, size)
+    expect (evidence.constraints() is none) == expected.is_empty()
+    tally = orders.count(evidence.constraints() else continue)
+    expect tally.total == expected.size
+    for a in 0..size {
+      for b in 0..size {
+        expect tally.before[a][b] == expected.count(o => model.is_before(o, a, b))
+      }
     }
   }
 }

@@ -9,14 +9,17 @@ pub type Loops = List<Loop> where it.size > 0
 pub type Outcome = consistent(Tally) | contradictory(Loops)
 
 pub fn outcome(evidence: Evidence) -> Outcome {
-  claim (result is :contradictory(_)) == (evidence.constraints().allowed_orders().size == 0)
-  claim if result is :consistent(tally) { tally.describes(evidence.constraints()) }
+  claim (result is :contradictory(_)) == (consistent_orders(evidence).size == 0)
+  claim if result is :consistent(tally) {
+    evidence.constraints() is some(constraints) and tally.describes(constraints)
+  }
+
   claim if result is :contradictory(shown) {
     every found in shown { found.is_backed_by(evidence) }
   }
 
-  tally = orders.count(evidence.constraints())
-  if tally.total > 0 { :consistent(tally) } else { :contradictory(loops.find(evidence)) }
+  constraints = evidence.constraints() else return :contradictory(loops.find(evidence))
+  :consistent(orders.count(constraints))
 }
 
 pub fn is_definitely_earlier(tally: Tally, a: Picture, b: Picture) -> Bool {

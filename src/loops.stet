@@ -1,9 +1,8 @@
 // Explains why no order fits the clues.
 import graph { Graph }
 import ./evidence { Evidence, Link, is_linked, one_for_each_pair }
-import ./orders { PictureCount }
 
-// Links that lead from a picture back to itself.
+// Links that lead from a picture or an event back to itself.
 pub data Loop { links: List<Link> }
   where links.size > 0 and links[links.size - 1].later == links[0].earlier,
     every i in 1..links.size { links[i - 1].later == links[i].earlier }
@@ -15,13 +14,14 @@ pub spec fn Loop.is_backed_by(self, evidence: Evidence) -> Bool {
   }
 }
 
-fn shortest_loop(size: PictureCount, links: [Link]) -> Loop? {
+// It starts from its lowest number, which is its first-listed picture if it has any.
+fn shortest_loop(size: Size, links: [Link]) -> Loop? {
   claim if result is some(found) {
     every link in found.links { links.has(link) }
   }
 
   network = Graph.from_edges(size, links.map(link => (Int(link.earlier), Int(link.later))))
-    else panic("links join pictures that exist")
+    else panic("links join subjects that exist")
   paths = List.filled_by(size, start => network.shortest_path(start, end => end == start))
   path = try paths.filter_map(path => path).min_by(path => path.size)
   steps = List.filled_by(path.size - 1, i => {
@@ -43,7 +43,7 @@ pub fn find(evidence: Evidence) -> List<Loop> {
   }
 
   var links = evidence.links(), loops = List<Loop>()
-  while shortest_loop(evidence.pictures.size, links) is some(found) {
+  while shortest_loop(evidence.subject_count(), links) is some(found) {
     invariant every link in links {
       evidence.demands(link.earlier, link.later) and evidence.supports(link)
     }

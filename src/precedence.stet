@@ -1,11 +1,18 @@
 // Takes the events out of a set of "this before that" demands, and keeps all that they implied.
 //
 // Pictures and events are just numbers here, and the events have the higher ones.
-import ./orders { is_before, is_order }
+import ./orders { is_before }
 
 // Which have to come before which.
 pub type Precedence { pub readonly size: Size, is_earlier: List<List<Bool>> }
   claim @is_earlier.size == @size and every row in @is_earlier { row.size == @size }
+
+// True if the two lists have those numbered below `size` in the same order.
+pub spec fn agree(size: Int, one: [Int], other: [Int]) -> Bool {
+  every a in 0..size {
+    every b in 0..size { is_before(one, a, b) == is_before(other, a, b) }
+  }
+}
 
 pub fn Precedence.new(size: Size) -> Precedence {
   Precedence { size, is_earlier: List.filled(size, List.filled(size, false)) }

@@ -1,7 +1,7 @@
 // Lays out what was found, for a terminal or a printout.
 import printf
 import unicode
-import ./evidence { Evidence, Link, Source }
+import ./evidence { Evidence, Link, Source, Subject }
 import ./figures { share, with_commas }
 import ./findings { Question }
 import ./loops { Loop }
@@ -10,7 +10,7 @@ import ./orders { Count, Picture, Tally }
 // A clue file may have been passed around, so its text isn't allowed to control the terminal.
 fn printable(text: Str) -> Text { printf.replace_control_chars(text.replace("\t", " ")) }
 
-fn name(evidence: Evidence, picture: Picture) -> Text { printable(evidence.pictures[picture].name) }
+fn name(evidence: Evidence, subject: Subject) -> Text { printable(evidence.label(subject).name) }
 
 fn description(evidence: Evidence, picture: Picture) -> Text {
   printable(evidence.pictures[picture].description)
@@ -26,8 +26,14 @@ fn order_count(count: Count) -> Text {
 
 fn summary(evidence: Evidence, tally: Tally) -> Text {
   pictures = evidence.pictures.size.with_noun("picture")
+  events = if evidence.events.is_empty() {
+    ""
+  } else {
+    ", {evidence.events.size.with_noun("event")}"
+  }
+
   clues = (evidence.sequences.size + evidence.datings.size).with_noun("clue")
-  "{pictures}, {clues}, {order_count(tally.total)} possible.\n"
+  "{pictures}{events}, {clues}, {order_count(tally.total)} possible.\n"
 }
 
 // A picture's positions have no gaps, since it can move one step at a time between its extremes.

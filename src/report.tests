@@ -1,11 +1,12 @@
 import ./clue_file
 import ./loops
-import ./orders
 
-fn report_on(file: Str) -> Text {
-  evidence = clue_file.parse(file)
-  of_orders(evidence, orders.count(evidence.constraints()))
+fn report_of(evidence: Evidence) -> Text {
+  :consistent(tally) = findings.outcome(evidence) else panic("these clues agree")
+  of_orders(evidence, tally)
 }
+
+fn report_on(file: Str) -> Text { report_of(clue_file.parse(file)) }
 
 test "a whole report" {
   file = """
@@ -76,7 +77,7 @@ fn with_escape_in_name(file: Str) -> Evidence {
 
 test "the file's text can't control the terminal" {
   evidence = with_escape_in_name("picture a: \u{1b}[1m\npicture b")
-  expect not of_orders(evidence, orders.count(evidence.constraints())).has('\u{1b}')
+  expect not report_of(evidence).has('\u{1b}')
 }
 
 fn loops_in(file: Str) -> Text {

@@ -3,15 +3,17 @@ part of findings
 
 // The orders that the counts are about.
 pub spec fn consistent_orders(evidence: Evidence) -> List<List<Int>> {
-  evidence.constraints().allowed_orders()
+  if evidence.constraints() is some(constraints) { constraints.allowed_orders() } else { [] }
 }
 
 pub proof fn each_consistent_order_counts_once(evidence: Evidence, order: List<Int>) {
   claim consistent_orders(evidence).count_of(order) == Int(evidence.allows(order))
   claim consistent_orders(evidence).has(order) == evidence.allows(order)
 
-  orders.each_allowed_order_is_listed_once(evidence.constraints(), order)
   constraints_mean_the_clues(evidence, order)
+  if evidence.constraints() is some(constraints) {
+    orders.each_allowed_order_is_listed_once(constraints, order)
+  }
 }
 
 pub proof fn the_sides_of_a_pair_sum_to_the_total(evidence: Evidence, a: Picture, b: Picture) {
@@ -58,7 +60,7 @@ pub proof fn true_clues_never_mislead(evidence: Evidence, truth: List<Int>, i: I
   }
 
   each_consistent_order_counts_once(evidence, truth)
-  orders.allowed_sizes(evidence.constraints())
+  if evidence.constraints() is some(constraints) { orders.allowed_sizes(constraints) }
   orders.never_before_an_earlier_one(truth, i, j)
 }
 
@@ -79,7 +81,9 @@ pub proof fn the_quoted_clues_allow_no_order(found: Loop, quoted: Evidence, orde
   require every link in found.links { quoted.supports(link) }
   claim not quoted.allows(order)
 
-  if orders.has_no_repeats(order) { each_loop_has_a_wrong_step(found, order) }
+  prove every timeline: List<Int> { not quoted.allows_timeline(timeline) } by {
+    if orders.has_no_repeats(timeline) { each_loop_has_a_wrong_step(found, timeline) }
+  }
 }
 
 proof fn true_steps_lead_on(found: Loop, truth: List<Int>, last: Int) {
