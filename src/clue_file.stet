@@ -1,8 +1,8 @@
-// Reads the file that the volunteers write. Every line is blank, a comment, a picture, a clue or a
-// mistake, and a file with any mistake gives no evidence at all.
+// Reads the file that the volunteers write. Every line is blank, a comment, a picture, an event, a
+// clue or a mistake, and a file with any mistake gives no evidence at all.
 import unicode
-import ./evidence { Dating, Evidence, Label, Sequence, Source }
-import ./orders { Picture, max_pictures }
+import ./evidence { Dating, Evidence, Label, Sequence, Source, Subject, max_events }
+import ./orders { max_pictures }
 import ./periods { Period }
 
 pub type Problem =
@@ -15,15 +15,18 @@ pub type Problem =
   | name_starts_comment
   | name_ends_in_colon
   | repeated_picture(Text)
-  | unknown_picture(Text)
+  | repeated_event(Text)
+  | unknown_name(Text)
   | too_many_pictures
+  | too_many_events
 
 pub fn Problem.message(self) -> Text {
   match self {
     :not_utf8 => "this isn't UTF-8 text, so save the file as UTF-8"
     :hidden_character(word) => "'{spelled_out(word)}' has a hidden character, so type it again"
     :not_a_comment => "a comment needs a space after its #, and a name can't start with #"
-    :not_understood => "expected 'picture A', 'A before B', 'A after B' or 'A dated 1905'"
+    :not_understood =>
+      "expected 'picture A', 'event A', 'A before B', 'A after B' or 'A dated 1905'"
     :bad_date(:unreadable) =>
       "expected a real date such as '1905', 'June 1905', '14 June 1905', '1890 to 1895', "
         + "'1900 or earlier' or '1900 or later'"
@@ -32,8 +35,10 @@ pub fn Problem.message(self) -> Text {
     :name_starts_comment => "a name can't start with #, which starts a comment"
     :name_ends_in_colon => "a name can't end in a colon, which starts a note"
     :repeated_picture(name) => "there's already a picture called '{name}'"
-    :unknown_picture(name) => "there's no picture called '{name}'"
+    :repeated_event(name) => "there's already an event called '{name}'"
+    :unknown_name(name) => "there's no picture or event called '{name}'"
     :too_many_pictures => "too many pictures: the most that can be counted is {max_pictures}"
+    :too_many_events => "too many events: the most that can be listed is {max_events}"
   }
 }
 
@@ -54,7 +59,11 @@ pub data Mistake { line_number: Int, problem: Problem }
 pub data Mistakes { list: List<Mistake> }
 
 // What a line says, before its names are looked up.
-type Statement = picture(Label) | sequence(earlier: Text, later: Text) | dating(name: Text, Period)
+type Statement =
+  | picture(Label)
+  | event(Label)
+  | sequence(earlier: Text, later: Text)
+  | dating(name: Text, Period)
 
 // True if a space of any kind starts at this byte of the line, or the line ends there.
 fn is_space_or_end(text: Str, at: Int) -> Bool {
@@ -95,6 +104,8 @@ spec fn Statement.uses_all(self, words: [Str]) -> Bool {
   match self {
     :picture(label) =>
       words is [keyword, name] and keyword.equals_no_case_ascii("picture") and name == label.name
+    :event(label) =>
+      words is [keyword, name] and keyword.equals_no_case_ascii("event") and name == label.name
     :sequence(earlier, later) => words is [one, keyword, other] and match keyword.lower_ascii() {
       "before" => one == earlier and other == later
       "after" => one == later and other == earlier
@@ -106,6 +117,13 @@ spec fn Statement.uses_all(self, words: [Str]) -> Bool {
       and periods.parse(words[2..]) returns written
       and written == period
   }
+}
+
+fn parse_label(name: Str, note: Str?) -> Label {
+  // No clue could begin with such a name.
+  if name.starts_with("#") { fail Problem.name_starts_comment }
+  if name.ends_with(":") { fail Problem.name_ends_in_colon }
+  Label { name, description: unicode.trim(note else "") }
 }
 
 fn parse_statement(text: Str) -> Statement {
@@ -121,11 +139,9 @@ fn parse_statement(text: Str) -> Statement {
   }
 
   if words.size < 2 { fail Problem.not_understood }
-  if words.size == 2 and words[0].equals_no_case_ascii("picture") {
-    // No clue could begin with such a name.
-    if words[1].starts_with("#") { fail Problem.name_starts_comment }
-    if words[1].ends_with(":") { fail Problem.name_ends_in_colon }
-    return :picture(Label { name: words[1], description: unicode.trim(note else "") })
+  if words is [keyword, name] {
+    if keyword.equals_no_case_ascii("picture") { return :picture(parse_label(name, note)) }
+    if keyword.equals_no_case_ascii("event") { return :event(parse_label(name, note)) }
   }
 
   match words[1].lower_ascii() {
@@ -148,8 +164,8 @@ data Line { statement: Statement, source: Source }
 // Two names match if their keys do. The kinds of space look alike, so they count as one.
 fn name_key(name: Str) -> Text { unicode.name_key(unicode.words(name).join(" ")) }
 
-spec fn is_called(labels: [Label], picture: Int, name: Str) -> Bool {
-  0 <= picture < labels.size and name_key(labels[picture].name) == name_key(name)
+spec fn is_called(labels: [Label], subject: Int, name: Str) -> Bool {
+  0 <= subject < labels.size and name_key(labels[subject].name) == name_key(name)
 }
 
 // True if the clue says just what this line does, and quotes it.
@@ -167,53 +183,66 @@ spec fn Line.gives_dating(self, clue: Dating, labels: [Label]) -> Bool {
     and clue.period == period
 }
 
-spec fn Line.is_among(self, labels: [Label], sequences: [Sequence], datings: [Dating]) -> Bool {
-  (@statement is :picture(label) and labels.has(label))
-    or (any clue in sequences { @gives_sequence(clue, labels) })
-    or (any clue in datings { @gives_dating(clue, labels) })
+// True if the picture or the event that this line lists, if any, is among those of its kind.
+spec fn Line.is_listed(self, pictures: [Label], events: [Label]) -> Bool {
+  match @statement {
+    :picture(label) => pictures.has(label)
+    :event(label) => events.has(label)
+    :sequence(_, _) | :dating(_, _) => true
+  }
 }
 
-type Builder {
+// True if the clue that this line gives, if any, is among these.
+spec fn Line.is_given(self, labels: [Label], sequences: [Sequence], datings: [Dating]) -> Bool {
+  match @statement {
+    :picture(_) | :event(_) => true
+    :sequence(_, _) => any clue in sequences { @gives_sequence(clue, labels) }
+    :dating(_, _) => any clue in datings { @gives_dating(clue, labels) }
+  }
+}
+
+// The pictures, or the events, in the order listed.
+type Roster {
   numbers: Map<Text, Int> = Map(),  // By each name's key.
   labels: List<Label> = [],
-  sequences: List<Sequence> = [],
-  datings: List<Dating> = [],
 }
   claim every key, number in @numbers {
     0 <= number < @labels.size and name_key(@labels[number].name) == key
   }
   claim every number, label in @labels { @numbers.get(name_key(label.name)) == some(number) }
 
-spec fn Builder.has(self, line: Line) -> Bool { line.is_among(@labels, @sequences, @datings) }
+fn Roster.find(self, name: Str) -> Int? { @numbers.get(name_key(name)) }
 
-spec fn Builder.is_only_from(self, lines: [Line]) -> Bool {
-  (every label in @labels {
+fn Roster.add(edit self, label: Label) {
+  require @find(label.name) is none
+
+  @numbers[name_key(label.name)] = @labels.size
+  @labels.push(label)
+}
+
+type Names { pictures: Roster = Roster {}, events: Roster = Roster {} }
+  claim every key, _ in @pictures.numbers { not @events.numbers.has(key) }
+
+// Each Subject's label.
+spec fn Names.labels(self) -> [Label] { @pictures.labels + @events.labels }
+
+spec fn Names.has(self, line: Line) -> Bool { line.is_listed(@pictures.labels, @events.labels) }
+
+spec fn Names.is_only_from(self, lines: [Line]) -> Bool {
+  (every label in @pictures.labels {
     any line in lines { line.statement == :picture(label) }
   })
-    and (every clue in @sequences {
-      any line in lines { line.gives_sequence(clue, @labels) }
-    })
-    and (every clue in @datings {
-      any line in lines { line.gives_dating(clue, @labels) }
+    and (every label in @events.labels {
+      any line in lines { line.statement == :event(label) }
     })
 }
 
-fn Builder.add_picture(edit self, label: Label) {
-  key = name_key(label.name)
-  if @numbers.has(key) { fail Problem.repeated_picture(label.name) }
-  @numbers[key] = @labels.size
-  @labels.push(label)
-  if @labels.size > max_pictures { fail Problem.too_many_pictures }
+fn Names.check_unused(self, name: Str) {
+  if @pictures.find(name) is not none { fail Problem.repeated_picture(name) }
+  if @events.find(name) is not none { fail Problem.repeated_event(name) }
 }
 
-fn Builder.find(self, name: Str) -> Picture {
-  claim if succeeds { is_called(@labels, result, name) }
-
-  number = @numbers.get(name_key(name)) else fail Problem.unknown_picture(name)
-  Picture.of(number) else fail Problem.too_many_pictures
-}
-
-fn Builder.add(edit self, line: Line) {
+fn Names.add(edit self, line: Line) {
   claim if succeeds { @has(line) }
   claim every other: Line {
     if (old self).has(other) { @has(other) }
@@ -223,12 +252,65 @@ fn Builder.add(edit self, line: Line) {
     if (old self).is_only_from(lines) and lines.has(line) { @is_only_from(lines) }
   }
 
+  match line.statement {
+    :picture(label) => {
+      @check_unused(label.name)
+      @pictures.add(label)
+      if @pictures.labels.size > max_pictures { fail Problem.too_many_pictures }
+    }
+    :event(label) => {
+      @check_unused(label.name)
+      @events.add(label)
+      if @events.labels.size > max_events { fail Problem.too_many_events }
+    }
+    :sequence(_, _) | :dating(_, _) => {}
+  }
+}
+
+fn Names.find(self, name: Str) -> Subject {
+  claim if succeeds { is_called(@labels(), result, name) }
+
+  if @pictures.find(name) is some(number) {
+    if number >= max_pictures { fail Problem.too_many_pictures }
+    return number
+  }
+
+  number = @events.find(name) else fail Problem.unknown_name(name)
+  if number >= max_events { fail Problem.too_many_events }
+  @pictures.labels.size + number
+}
+
+type Clues { sequences: List<Sequence> = [], datings: List<Dating> = [] }
+
+spec fn Clues.has(self, line: Line, names: Names) -> Bool {
+  line.is_given(names.labels(), @sequences, @datings)
+}
+
+spec fn Clues.is_only_from(self, lines: [Line], names: Names) -> Bool {
+  (every clue in @sequences {
+    any line in lines { line.gives_sequence(clue, names.labels()) }
+  })
+    and (every clue in @datings {
+      any line in lines { line.gives_dating(clue, names.labels()) }
+    })
+}
+
+fn Clues.add(edit self, line: Line, names: Names) {
+  claim if succeeds { @has(line, names) }
+  claim every other: Line {
+    if (old self).has(other, names) { @has(other, names) }
+  }
+
+  claim every lines: List<Line> {
+    if (old self).is_only_from(lines, names) and lines.has(line) { @is_only_from(lines, names) }
+  }
+
   source = line.source
   match line.statement {
-    :picture(label) => @add_picture(label)
+    :picture(_) | :event(_) => {}
     :sequence(earlier, later) =>
-      @sequences.push(Sequence { earlier: @find(earlier), later: @find(later), source })
-    :dating(name, period) => @datings.push(Dating { subject: @find(name), period, source })
+      @sequences.push(Sequence { earlier: names.find(earlier), later: names.find(later), source })
+    :dating(name, period) => @datings.push(Dating { subject: names.find(name), period, source })
   }
 }
 
@@ -318,7 +400,7 @@ fn read_lines(file: [List<u8>], edit mistakes: List<Mistake>) -> List<Line> {
   lines
 }
 
-fn build(lines: [Line], edit mistakes: List<Mistake>) -> Builder {
+fn gather_names(lines: [Line], edit mistakes: List<Mistake>) -> Names {
   claim mistakes.size >= (old mistakes).size
   claim if mistakes.is_empty() {
     every line in lines { result.has(line) }
@@ -326,20 +408,44 @@ fn build(lines: [Line], edit mistakes: List<Mistake>) -> Builder {
 
   claim result.is_only_from(lines)
 
-  var builder = Builder {}
+  var names = Names {}
   for at, line in lines {
     invariant if mistakes.is_empty() {
-      every done in lines[..at] { builder.has(done) }
+      every done in lines[..at] { names.has(done) }
     }
 
-    invariant builder.is_only_from(lines)
+    invariant names.is_only_from(lines)
 
-    builder.add(line) catch problem {
+    names.add(line) catch problem {
       mistakes.push(Mistake { line_number: line.source.line_number, problem })
     }
   }
 
-  builder
+  names
+}
+
+fn gather_clues(lines: [Line], names: Names, edit mistakes: List<Mistake>) -> Clues {
+  claim mistakes.size >= (old mistakes).size
+  claim if mistakes.is_empty() {
+    every line in lines { result.has(line, names) }
+  }
+
+  claim result.is_only_from(lines, names)
+
+  var clues = Clues {}
+  for at, line in lines {
+    invariant if mistakes.is_empty() {
+      every done in lines[..at] { clues.has(done, names) }
+    }
+
+    invariant clues.is_only_from(lines, names)
+
+    clues.add(line, names) catch problem {
+      mistakes.push(Mistake { line_number: line.source.line_number, problem })
+    }
+  }
+
+  clues
 }
 
 // Fails with all of the file's mistakes, in order.
@@ -349,7 +455,8 @@ pub fn parse(file: [u8]) -> Evidence {
     every index, bytes in split_lines(file) {
       read_line(index + 1, bytes) returns found
         and if found is some(line) {
-          line.is_among(result.pictures, result.sequences, result.datings)
+          line.is_listed(result.pictures, result.events)
+            and line.is_given(result.labels(), result.sequences, result.datings)
         }
     }
   }
@@ -358,18 +465,18 @@ pub fn parse(file: [u8]) -> Evidence {
   claim if succeeds {
     every clue in result.sequences {
       line_at(split_lines(file), clue.source.line_number) is some(line)
-        and line.gives_sequence(clue, result.pictures)
+        and line.gives_sequence(clue, result.labels())
     }
   }
 
   claim if succeeds {
     every clue in result.datings {
       line_at(split_lines(file), clue.source.line_number) is some(line)
-        and line.gives_dating(clue, result.pictures)
+        and line.gives_dating(clue, result.labels())
     }
   }
 
-  // No picture is made up or there twice, either of which would multiply the orders.
+  // No picture or event is made up or there twice. For a picture, that would multiply the orders.
   claim if succeeds {
     every label in result.pictures {
       any number: Int {
@@ -379,22 +486,35 @@ pub fn parse(file: [u8]) -> Evidence {
   }
 
   claim if succeeds {
-    every j in 0..result.pictures.size {
+    every label in result.events {
+      any number: Int {
+        line_at(split_lines(file), number) is some(line) and line.statement == :event(label)
+      }
+    }
+  }
+
+  claim if succeeds {
+    every j in 0..result.labels().size {
       every i in 0..j {
-        name_key(result.pictures[i].name) != name_key(result.pictures[j].name)
+        name_key(result.labels()[i].name) != name_key(result.labels()[j].name)
       }
     }
   }
 
   var mistakes = List<Mistake>()
-  var lines = read_lines(split_lines(file), edit mistakes)
+  lines = read_lines(split_lines(file), edit mistakes)
 
-  // The pictures go first, so that a clue may name one that's listed further down.
-  lines.sort_by(line => line.statement is not :picture(_))
-  builder = build(lines, edit mistakes)
+  // The names go first, so that a clue may use one that's listed further down.
+  names = gather_names(lines, edit mistakes)
+  clues = gather_clues(lines, names, edit mistakes)
   if not mistakes.is_empty() {
     fail Mistakes { list: mistakes.sorted_by(each => each.line_number) }
   }
 
-  Evidence { pictures: builder.labels, sequences: builder.sequences, datings: builder.datings }
+  Evidence {
+    pictures: names.pictures.labels,
+    events: names.events.labels,
+    sequences: clues.sequences,
+    datings: clues.datings,
+  }
 }

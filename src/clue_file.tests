@@ -1,5 +1,3 @@
-import ./evidence { Subject }
-
 fn mistakes_in(file: [u8]) -> List<(Int, Problem)> {
   _ = parse(file) catch e {
     return e.list.map(mistake => (mistake.line_number, mistake.problem))
@@ -30,7 +28,7 @@ test "reads pictures, clues and dates, and keeps each clue's line" {
 test "a name matches in any case, and however its fada was typed" {
   expect pairs_in("picture Sráid\npicture cé\nSRA\u{301}ID before CÉ") == [(0, 1)]
   expect mistakes_in("picture cé\npicture CÉ") == [(2, :repeated_picture("CÉ"))]
-  expect mistakes_in("picture cé\nce dated 1900") == [(2, :unknown_picture("ce"))]
+  expect mistakes_in("picture cé\nce dated 1900") == [(2, :unknown_name("ce"))]
 }
 
 test "two kinds of no-break space don't make two pictures of one" {
@@ -121,7 +119,7 @@ test "a name may hold a colon anywhere but at its end" {
   note = each(":", ": why", ":\u{a0}why")
   expect mistakes_in("picture {name}:{note}") == [(1, :name_ends_in_colon)]
   expect mistakes_in("picture {name}\n{name} before {name}:{note}")
-    == [(2, :unknown_picture("{name}:"))]
+    == [(2, :unknown_name("{name}:"))]
 }
 
 test "bytes that aren't UTF-8 can't hide a clue in a comment" {
@@ -202,7 +200,7 @@ test "a line that isn't understood is a mistake" {
 fn is_a_whole_line(words: [Str]) -> Bool {
   dates = ["1905", "June 1905", "14 June 1905"]
   match words {
-    ["picture", _] | [_, "before" | "after", _] => true
+    ["picture" | "event", _] | [_, "before" | "after", _] => true
     [_, "dated", ..] => {
       written = words[2..].join(" ")
       dates.any(date => {
@@ -216,6 +214,7 @@ fn is_a_whole_line(words: [Str]) -> Bool {
 
 const whole_lines: List<Text> = [
   "picture a",
+  "event a",
   "a before b",
   "a after b",
   "a dated 1905",
@@ -229,7 +228,7 @@ const whole_lines: List<Text> = [
 ]
 
 const extra_words: List<Text> =
-  "c and the # , (?) c:d picture before after dated 14 June 1905 to or earlier later".words()
+  "c and the # , (?) c:d picture event before after dated 14 June 1905 to or earlier later".words()
     .map(word => copy word)
 
 fn is_accepted(line: Str) -> Bool {
@@ -285,14 +284,14 @@ test "only an unreadable line or date with a colon in one of its words gets the 
     (7, :not_understood),
     (8, :bad_date(:unreadable)),
     (9, :bad_date(:backwards)),
-    (10, :unknown_picture("a:why")),
+    (10, :unknown_name("a:why")),
   ]
 }
 
 test "every mistake is reported, in order" {
   file = concat(["a before z\npicture a\npicture #1\na dated 19\na dated 1901 to 1900\n", [0xe1]])
   expect mistakes_in(file) == [
-    (1, :unknown_picture("z")),
+    (1, :unknown_name("z")),
     (3, :name_starts_comment),
     (4, :bad_date(:unreadable)),
     (5, :bad_date(:backwards)),
@@ -305,6 +304,42 @@ test "24 pictures are allowed, and a 25th isn't" {
   expect pairs_in("{pictures}p23 before p0") == [(23, 0)]
   expect mistakes_in("{pictures}picture p24\np24 before p0")
     == [(25, :too_many_pictures), (26, :too_many_pictures)]
+}
+
+test "events are numbered after the pictures, wherever they're listed" {
+  file =
+    "EVENT fire: The mill burns\npicture a\na after Fire\nevent flood\npicture b\nflood before b"
+  expect parse(file).events == [
+    Label { name: "fire", description: "The mill burns" },
+    Label { name: "flood", description: "" },
+  ]
+  expect pairs_in(file) == [(2, 0), (3, 1)]
+}
+
+test "an event's name follows the rules for a picture's" {
+  expect mistakes_in("event #1\nevent a:: b\nevent a\u{200b}\nevent the fire\nevent") == [
+    (1, :name_starts_comment),
+    (2, :name_ends_in_colon),
+    (3, :hidden_character("a\u{200b}")),
+    (4, :not_understood),
+    (5, :not_understood),
+  ]
+  expect pairs_in("picture event\nevent dated\nevent before dated\nevent dated 1900") == [(0, 1)]
+}
+
+test "a name that's taken is a mistake on the later line, whichever kind each is" {
+  (first, second) = (each("picture", "event"), each("picture", "event"))
+  problem: Problem = if first == "event" { :repeated_event("CÉ") } else { :repeated_picture("CÉ") }
+  expect mistakes_in("{first} cé\n{second} CÉ\n{first} CÉ") == [(2, problem), (3, problem)]
+}
+
+test "100 events are allowed besides 24 pictures, and each one more is a mistake" {
+  full = List.filled_by(100, i => "event e{i}\n").join("")
+    + List.filled_by(24, i => "picture p{i}\n").join("")
+  expect pairs_in("{full}e99 before p23") == [(123, 23)]
+  expect mistakes_in("{full}event x\nevent y\ny before p0")
+    == [(125, :too_many_events), (126, :too_many_events), (127, :too_many_events)]
+  expect mistakes_in("{full}picture x\ne99 before p0") == [(125, :too_many_pictures)]
 }
 
 test "after any damage, each line that isn't blank or a comment is used, or the file is refused" (

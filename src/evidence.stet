@@ -32,7 +32,11 @@ pub data Evidence {
 
 pub fn Evidence.subject_count(self) -> Size { @pictures.size + @events.size }
 
+pub spec fn Evidence.labels(self) -> [Label] { @pictures + @events }
+
 pub fn Evidence.label(self, subject: Subject) -> read Label {
+  claim result == @labels()[subject]
+
   if subject < @pictures.size { @pictures[subject] } else { @events[subject - @pictures.size] }
 }
 

@@ -18,6 +18,10 @@ import ./report
 //   fair dated 14 June 1905: postmark
 //   works dated 1890 to 1895
 //   works dated 1900 or earlier
+//   event opening: The bridge opens
+//   fair after opening
+//
+// An event happened at one moment. Clues name it as they do a picture, but it's in no order.
 data Options { file: cli.File? }
 
 Options is cli.Cli { file as "FILE" }

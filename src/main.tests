@@ -16,6 +16,7 @@ test "reads a file or standard input" with scenarios {
     expect result.stdout.starts_with("2 pictures, 0 clues, 2 orders possible.\n")
     expect run_command("", input: "picture a\npicture b") == result
     expect run_command("--help").stdout.contains("works before fair")
+    expect run_command("--help").stdout.contains("event opening")
   })
 }
 
@@ -25,7 +26,7 @@ test "input that can't be used gives no report" with scenarios {
     expect run_command("", input: "# Nothing yet\n")
       == refusal("photo-order: there are no pictures: list each one as 'picture NAME'\n")
     expect run_command("", input: "picture cé\ncé before sráid\ncé dated 1901 to 1900") == refusal(
-      "photo-order: line 2: there's no picture called 'sráid'\n"
+      "photo-order: line 2: there's no picture or event called 'sráid'\n"
         + "photo-order: line 3: the range ends before it starts\n"
     )
   })
@@ -47,12 +48,13 @@ test "each kind of mistake is explained" with scenarios {
     expect run_command("clues") == refusal(
       "photo-order: line 2: there's already a picture called 'A'\n"
         + "photo-order: line 3: a name can't start with #, which starts a comment\n"
-        + "photo-order: line 4: expected 'picture A', 'A before B', 'A after B' or 'A dated 1905'\n"
+        + "photo-order: line 4: expected 'picture A', 'event A', 'A before B', 'A after B' or "
+        + "'A dated 1905'\n"
         + "photo-order: line 5: expected a real date such as '1905', 'June 1905', '14 June 1905', "
         + "'1890 to 1895', '1900 or earlier' or '1900 or later'\n"
         + "photo-order: line 6: '<U+001B>[2J' has a hidden character, so type it again\n"
         + "photo-order: line 7: '<U+200E>1905' has a hidden character, so type it again\n"
-        + "photo-order: line 8: there's no picture called 'b'\n"
+        + "photo-order: line 8: there's no picture or event called 'b'\n"
         + "photo-order: line 9: this isn't UTF-8 text, so save the file as UTF-8\n"
     )
     expect run_command("", input: List.filled_by(25, i => "picture p{i}\n").join(""))
@@ -60,6 +62,19 @@ test "each kind of mistake is explained" with scenarios {
     expect run_command("", input: "picture a:: note")
       == refusal("photo-order: line 1: a name can't end in a colon, which starts a note\n")
     expect run_command("clues clues").exit_code == 2
+  })
+}
+
+test "each kind of mistake about events is explained" with scenarios {
+  with_tool(() => {
+    expect run_command("", input: "picture bridge\npicture quay\nevent Bridge: The bridge opens\n")
+      == refusal("photo-order: line 3: there's already a picture called 'Bridge'\n")
+    expect run_command("", input: "event bridge\npicture Bridge\n")
+      == refusal("photo-order: line 2: there's already an event called 'Bridge'\n")
+    expect run_command("", input: List.filled_by(101, i => "event e{i}\n").join(""))
+      == refusal("photo-order: line 101: too many events: the most that can be listed is 100\n")
+    expect run_command("", input: "event fire\nfire before fire\n")
+      == refusal("photo-order: there are no pictures: list each one as 'picture NAME'\n")
   })
 }
 
@@ -98,7 +113,7 @@ test "comments are skipped, with any number of # and any kind of space" with sce
 test "a colon inside a word doesn't cut a name or a date short" with scenarios {
   with_tool(() => {
     expect run_command("", input: "picture 1975:12: The quay\npicture fair\nfair before 1975:13\n")
-      == refusal("photo-order: line 3: there's no picture called '1975:13'\n")
+      == refusal("photo-order: line 3: there's no picture or event called '1975:13'\n")
 
     input = "picture quay\npicture mill\nquay dated 1900:1910\nmill dated 1905\n"
     expect run_command("", input: input) == refusal(
@@ -107,8 +122,8 @@ test "a colon inside a word doesn't cut a name or a date short" with scenarios {
         + "and a note needs a space after its colon\n"
     )
     expect run_command("", input: "picture quay:Turf boats\npicture mill\n") == refusal(
-      "photo-order: line 1: expected 'picture A', 'A before B', 'A after B' or 'A dated 1905', "
-        + "and a note needs a space after its colon\n"
+      "photo-order: line 1: expected 'picture A', 'event A', 'A before B', 'A after B' or "
+        + "'A dated 1905', and a note needs a space after its colon\n"
     )
   })
 }
@@ -142,7 +157,7 @@ test "a name with a colon is printed whole" with scenarios {
 
 test "a line with words left over gives no report" with scenarios {
   with_tool(() => {
-    expected = "expected 'picture A', 'A before B', 'A after B' or 'A dated 1905'\n"
+    expected = "expected 'picture A', 'event A', 'A before B', 'A after B' or 'A dated 1905'\n"
     input = "picture works\npicture spire\npicture fair\nfair after works and spire\n"
     expect run_command("", input: input) == refusal("photo-order: line 4: {expected}")
     expect run_command("", input: "picture Main Street fair\npicture quay\n")
