@@ -165,6 +165,122 @@ test "a line with words left over gives no report" with scenarios {
   })
 }
 
+test "an event puts pictures in order, and is in no order itself" with scenarios {
+  with_tool(() => {
+    input = """
+      event bridge: The bridge opens
+      picture ferry
+      picture fair
+      picture quay
+      ferry before bridge
+      fair after BRIDGE
+      """
+
+    stdout = """
+      3 pictures, 1 event, 2 clues, 3 orders possible.
+
+      Possible positions, where 1 is the earliest
+        ferry  1 to 2  ##.
+        quay   1 to 3  ###
+        fair   2 to 3  .##
+
+      Orders on each side of each pair
+        A      B     A earlier  share  B earlier  share  verdict
+        ferry  fair          3   100%          0     0%  ferry is definitely earlier
+        ferry  quay          2  66.7%          1  33.3%  open
+        fair   quay          1  33.3%          2  66.7%  open
+
+      Research next: was ferry taken before quay?
+        Yes would leave 2 orders (66.7%).
+        No would leave 1 order (33.3%).
+        1 other pair would be just as useful.
+
+      """
+
+    expect run_command("", input: input) == CommandResult { exit_code: 0, stdout }
+  })
+}
+
+test "the dates of events put pictures in order" with scenarios {
+  with_tool(() => {
+    input = """
+      picture mill
+      picture tram
+      picture poles
+      mill before fire
+      fire dated 1895
+      tram after rails
+      rails dated 1901
+      poles after lighting
+      lighting dated 1895 or later
+      event fire
+      event rails
+      event lighting
+      Event flood: nobody knows when
+      """
+
+    stdout = """
+      3 pictures, 4 events, 6 clues, 3 orders possible.
+
+      Possible positions, where 1 is the earliest
+        mill   1 to 2  ##.
+        poles  1 to 3  ###
+        tram   2 to 3  .##
+
+      Orders on each side of each pair
+        A     B      A earlier  share  B earlier  share  verdict
+        mill  tram           3   100%          0     0%  mill is definitely earlier
+        mill  poles          2  66.7%          1  33.3%  open
+        tram  poles          1  33.3%          2  66.7%  open
+
+      Research next: was mill taken before poles?
+        Yes would leave 2 orders (66.7%).
+        No would leave 1 order (33.3%).
+        1 other pair would be just as useful.
+
+      """
+
+    expect run_command("", input: input) == CommandResult { exit_code: 0, stdout }
+  })
+}
+
+test "a loop may pass through events, or hold only events" with scenarios {
+  with_tool(() => {
+    input = """
+      picture fair
+      picture quay
+      event bridge
+      event fire
+      bridge dated 1889
+      fair after bridge: seen from it
+      fair dated 1880
+      fire dated 1895
+      fire dated 1897
+      """
+
+    stdout = """
+      The clues contradict each other, so no order is possible.
+
+      Loop: fire -> fire
+        fire is before fire, since its dates don't overlap
+          line 8: fire dated 1895
+          line 9: fire dated 1897
+
+      Loop: fair -> bridge -> fair
+        fair is before bridge, by date
+          line 7: fair dated 1880
+          line 5: bridge dated 1889
+        bridge is before fair
+          line 6: fair after bridge: seen from it
+
+      At least one line in each loop is wrong. Correct it, and run this again.
+
+      """
+
+    expect run_command("", input: input) == CommandResult { exit_code: 1, stdout }
+  })
+}
+
 test "a reader that goes away ends the tool with 141" with scenarios {
   with_tool(() => {
     process = start_command("clues")
@@ -173,14 +289,15 @@ test "a reader that goes away ends the tool with 141" with scenarios {
   })
 }
 
-// A clue about pictures that are called p0, p1 and so on. Its years are counted from 1900.
-type Clue = before(Int, Int) | after(Int, Int) | dated(picture: Int, first: Int, last: Int)
+// A clue about pictures and events that are called p0, p1 and so on. Its years are counted from
+// 1900.
+type Clue = before(Int, Int) | after(Int, Int) | dated(subject: Int, first: Int, last: Int)
 
 fn Clue.line(self) -> Text {
   match self {
     :before(a, b) => "p{a} before p{b}"
     :after(a, b) => "p{a} after p{b}"
-    :dated(picture, first, last) => "p{picture} dated {1900 + first} to {1900 + last}"
+    :dated(subject, first, last) => "p{subject} dated {1900 + first} to {1900 + last}"
   }
 }
 
@@ -190,7 +307,7 @@ fn orders_that_fit(size: Size, clues: [Clue]) -> List<List<Int>> {
     match clue {
       :before(a, b) => pairs.push((a, b))
       :after(a, b) => pairs.push((b, a))
-      :dated(picture, first, last) => spans.push((picture, first, last))
+      :dated(subject, first, last) => spans.push((subject, first, last))
     }
   }
 
@@ -226,6 +343,7 @@ fn checked_loop(printed: Str, size: Size, clues: [Clue]) -> List<(Int, Int)> {
   steps = quotes.map(quoted => step_from(quoted) else panic("these lines don't demand a step"))
   expect headings == steps.map(((a, b)) => "p{a} is before p{b}")
   expect lines[0] == "Loop: " + steps.map(((a, _)) => "p{a} -> ").join("") + "p{steps[0].0}"
+  expect steps.all(((a, _)) => steps[0].0 <= a)
   for i, step in steps { expect step.1 == steps[(i + 1) % steps.size].0 }
   expect orders_that_fit(size, quotes.flat_map(quoted => quoted)).is_empty()
   steps
@@ -247,11 +365,18 @@ fn expect_loops(output: Str, size: Size, clues: [Clue]) {
   expect not model.consistent_orders(size, demanded.filter(step => not shown.has(step))).is_empty()
 }
 
+// The last few of the `size` names are events. They're listed first, which mustn't matter.
+fn file_of(size: Size, events: Size, clues: [Clue]) -> Text {
+  lines = List.filled_by(events, i => "event p{size - events + i}")
+    + List.filled_by(size - events, i => "picture p{i}")
+    + clues.map(clue => clue.line())
+  lines.join("\n")
+}
+
 // Runs the command on these clues, and compares what it prints with the model.
-fn expect_model(size: Size, clues: [Clue]) {
-  lines = List.filled_by(size, i => "picture p{i}") + clues.map(clue => clue.line())
-  orders = orders_that_fit(size, clues)
-  result = run_command("", input: lines.join("\n"))
+fn expect_report(size: Size, events: Size, clues: [Clue]) {
+  orders = model.without_events(orders_that_fit(size, clues), size - events)
+  result = run_command("", input: file_of(size, events, clues))
   printed = result.stdout.lines().map(line => line.words().list().join(" "))
   expect result.stderr == ""
   expect result.exit_code == if orders.is_empty() { 1 } else { 0 }
@@ -259,8 +384,12 @@ fn expect_model(size: Size, clues: [Clue]) {
   if orders.is_empty() {
     expect_loops(result.stdout, size, clues)
   } else {
-    expect printed == model_report.lines(size, clues.size, orders)
+    expect printed == model_report.lines(size - events, events, clues.size, orders)
   }
+}
+
+fn expect_model(size: Size, clues: [Clue]) {
+  for events in 0..size { expect_report(size, events, clues) }
 }
 
 type Few = Int where 0 <= it < 4
@@ -285,7 +414,7 @@ test "what's printed matches the model" (
 type UpToSix = Int where 1 <= it <= 6
 type Draws = List<(u8, u8, Few)> where it.size <= 8
 
-test "true clues about one to six pictures give the model's report" (size: UpToSix, draws: Draws)
+test "true clues about one to six pictures and events match the model" (size: UpToSix, draws: Draws)
     with scenarios {
   // The pictures were really taken in this order, one a year.
   truth = [4, 1, 5, 0, 3, 2].filter(picture => picture < size)

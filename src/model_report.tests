@@ -76,11 +76,12 @@ fn advice(pairs: [Split], total: Int) -> List<Text> {
 }
 
 // The report's lines, with one space between words.
-pub fn lines(size: Size, clues: Int, orders: [List<Int>]) -> List<Text> {
+pub fn lines(size: Size, events: Int, clues: Int, orders: [List<Int>]) -> List<Text> {
   total = orders.size
   pairs = splits(size, orders)
+  listed = counted(size, "picture") + if events > 0 { ", {counted(events, "event")}" } else { "" }
   var all: List<Text> = [
-    "{counted(size, "picture")}, {counted(clues, "clue")}, {counted(total, "order")} possible.",
+    "{listed}, {counted(clues, "clue")}, {counted(total, "order")} possible.",
     "",
     "Possible positions, where 1 is the earliest",
   ]
