@@ -1,17 +1,19 @@
 // The dates that volunteers write, which are seldom as exact as a day.
 import time { Date, DayNumber }
 
-// The days on which a picture may have been taken, including both ends.
-pub data Period { first: DayNumber, last: DayNumber } where first <= last
+// An open end is one day outside the calendar, so that it can't be taken for the year 0000 or 9999.
+pub const open_start = start_of_year(0) - 1
+pub const open_end = end_of_year(9999) + 1
+
+pub type Day = Int where open_start <= it <= open_end
+
+// The days on which something may have happened, including both ends.
+pub data Period { first: Day, last: Day } where first <= last, first != open_end, last != open_start
 
 // Periods that share even one day say nothing about which picture came first.
 pub fn Period.is_wholly_before(self, other: Period) -> Bool { @last < other.first }
 
 pub type Problem = unreadable | backwards
-
-// These stand for an open end. No year of four digits lies beyond them.
-const first_day = start_of_year(0)
-const last_day = end_of_year(9999)
 
 fn start_of_year(year: time.Year) -> DayNumber { Date { year, month: 1, day: 1 }.day_number() }
 
@@ -87,8 +89,50 @@ pub fn parse(words: [Str]) -> Period {
 
   [direction] = words[at + 1..] else fail Problem.unreadable
   match direction.lower_ascii() {
-    "earlier" => Period { first: first_day, last: start.last }
-    "later" => Period { first: start.first, last: last_day }
+    "earlier" => Period { first: open_start, last: start.last }
+    "later" => Period { first: start.first, last: open_end }
     else => fail Problem.unreadable
+  }
+}
+
+type Precision = year | month | day
+
+// The coarsest way to write a date that still starts on this day.
+fn precision_of_start(date: Date) -> Precision {
+  if date.day != 1 { :day } else if date.month != 1 { :month } else { :year }
+}
+
+fn precision_of_end(date: Date) -> Precision {
+  if date != date.year_month().last_day() {
+    :day
+  } else if date.month != 12 {
+    :month
+  } else {
+    :year
+  }
+}
+
+fn write_date(date: Date, precision: Precision) -> Text {
+  (month, year) = (time.month_names[date.month - 1], date.year.zero_pad(4))
+  match precision {
+    :year => year
+    :month => "{month} {year}"
+    :day => "{date.day} {month} {year}"
+  }
+}
+
+fn date_of(day: Day) -> Date? { Date.from_day_number(try DayNumber.of(day)) }
+
+// Writes the period as `parse` reads it, as briefly as is exact. It's none if both ends are open.
+pub fn Period.written(self) -> Text? {
+  match (date_of(@first), date_of(@last)) {
+    (none, none) => none
+    (some(first), none) => "{write_date(first, precision_of_start(first))} or later"
+    (none, some(last)) => "{write_date(last, precision_of_end(last))} or earlier"
+    (some(first), some(last)) => {
+      finer = Precision.all[max(Int(precision_of_start(first)), Int(precision_of_end(last)))]
+      (start, end) = (write_date(first, finer), write_date(last, finer))
+      if start == end { start } else { "{start} to {end}" }
+    }
   }
 }

@@ -1,8 +1,12 @@
 fn period(text: Str) -> Period { parse(text.words().list()) }
 
+fn day_text(day: Day) -> Text {
+  if day == open_start or day == open_end { "open" } else { "{Date.from_day_number(day)}" }
+}
+
 fn days(text: Str) -> Text {
   Period { first, last } = period(text)
-  "{Date.from_day_number(first)} {Date.from_day_number(last)}"
+  "{day_text(first)} {day_text(last)}"
 }
 
 test "a date covers each of its days" {
@@ -16,9 +20,10 @@ test "a range includes both of its ends" {
   expect days("1890 to 1895") == "1890-01-01 1895-12-31"
   expect days("June 1905 TO 1905") == "1905-06-01 1905-12-31"
   expect days("1905 to 1 January 1905") == "1905-01-01 1905-01-01"
-  expect days("1900 or earlier") == "0000-01-01 1900-12-31"
-  expect days("Dec 1900 or Later") == "1900-12-01 9999-12-31"
-  expect days("9999 or later") == "9999-01-01 9999-12-31"
+  expect days("1900 or earlier") == "open 1900-12-31"
+  expect days("Dec 1900 or Later") == "1900-12-01 open"
+  expect days("9999 or later") == "9999-01-01 open"
+  expect days("0000 to 9999") == "0000-01-01 9999-12-31"
   expect period("1895 to 1894") fails Problem.backwards
 }
 
@@ -88,6 +93,43 @@ test "a range runs from the start of its first date to the end of its second" {
     expect period("{start} to {end}") fails Problem.backwards
   }
 
-  expect period("{start} or later") == period("{start} to 9999")
-  expect period("{end} or earlier") == period("0000 to {end}")
+  expect period("{start} or later") == Period { first, last: open_end }
+  expect period("{end} or earlier") == Period { first: open_start, last }
+}
+
+test "a period is written as briefly as is exact, with both ends alike" {
+  for (given, expected) in [
+    ("1 Jan 1889 to 31 Dec 1910", "1889 to 1910"),
+    ("jul 1902 to 1910", "July 1902 to December 1910"),
+    ("1902 to feb 1910", "January 1902 to February 1910"),
+    ("04 Jun 1905 to 1910", "4 June 1905 to 31 December 1910"),
+    ("1904 to 28 Feb 1904", "1 January 1904 to 28 February 1904"),
+    ("1 Feb 1900 to 28 Feb 1900", "February 1900"),
+    ("Jan 1900 to Dec 1900", "1900"),
+    ("1 Jan 1905", "1 January 1905"),
+    ("31 Dec 1905", "31 December 1905"),
+    ("1 Jan 1905 or later", "1905 or later"),
+    ("1 Jan 1905 or earlier", "1 January 1905 or earlier"),
+    ("Dec 1905 or later", "December 1905 or later"),
+    ("Dec 1905 or earlier", "1905 or earlier"),
+    ("30 Jun 1905 or earlier", "June 1905 or earlier"),
+    ("0000 to 9999", "0000 to 9999"),
+    ("0000 or later", "0000 or later"),
+    ("9999 or earlier", "9999 or earlier"),
+  ] {
+    expect period(given).written() == some(expected)
+  }
+
+  expect Period { first: open_start, last: open_end }.written() is none
+}
+
+test "what's written reads back as the same days" (drawn: DayNumber) {
+  // Every start in a year and a bit, with ends that are near to it or open.
+  for first in drawn..=min(drawn + 370, open_end - 1) {
+    near = [0, 1, 27, 28, 29, 30, 364, 365].map(length => (first, min(first + length, open_end)))
+    for (start, end) in near + [(open_start, first), (first, open_end)] {
+      whole = Period { first: start, last: end }
+      expect period(whole.written() else panic("one end is known")) == whole
+    }
+  }
 }
