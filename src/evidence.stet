@@ -176,3 +176,5 @@ pub fn Evidence.constraints(self) -> Constraints? {
 
   constraints
 }
+
+pub fn Evidence.is_contradictory(self) -> Bool { @constraints() is none }

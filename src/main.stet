@@ -1,11 +1,13 @@
-// photo-order [FILE]
+// photo-order [--dates] [FILE]
 //
-// Reads the clues about some undated photographs, and reports on the orders that respect them.
+// Reads the clues about some undated photographs, and reports on the orders that respect them, or
+// on the dates that they allow.
 import cli
 import io
 import system
 import ./clue_file
 import ./findings
+import ./ranges
 import ./report
 
 // Counts the orders in which some photographs could have been taken, and finds the question
@@ -22,7 +24,10 @@ import ./report
 //   fair after opening
 //
 // An event happened at one moment. Clues name it as they do a picture, but it's in no order.
-data Options { file: cli.File? }
+data Options {
+  file: cli.File?,
+  dates: Bool,  // print each picture's dates and the lines behind them, in place of the report
+}
 
 Options is cli.Cli { file as "FILE" }
 
@@ -58,6 +63,11 @@ fn main() -> u8 {
 
   if evidence.pictures.is_empty() {
     return complain(exit_bad_input, "there are no pictures: list each one as 'picture NAME'")
+  }
+
+  // The dates need no counts. A contradiction goes on to be shown as usual, and needs none either.
+  if options.dates and not evidence.is_contradictory() {
+    return print_report(0, report.of_dates(evidence, ranges.find(evidence)))
   }
 
   match findings.outcome(evidence) {

@@ -6,6 +6,7 @@ import ./figures { share, with_commas }
 import ./findings { Question }
 import ./loops { Loop }
 import ./orders { Count, Picture, Tally }
+import ./ranges { Bound, Range }
 
 // A clue file may have been passed around, so its text isn't allowed to control the terminal.
 fn printable(text: Str) -> Text { printf.replace_control_chars(text.replace("\t", " ")) }
@@ -164,4 +165,21 @@ pub fn of_loops(evidence: Evidence, loops: [Loop]) -> Text {
   explained = loops.map(found => explain_loop(evidence, found)).join("\n")
   "The clues contradict each other, so no order is possible.\n\n{explained}\n"
     + "At least one line in each loop is wrong. Correct it, and run this again.\n"
+}
+
+fn explain_bound(heading: Str, bound: Bound?) -> Text {
+  lines = (bound else return "").lines()
+  "  {heading}, because\n" + lines.map(source => quote(source)).join("")
+}
+
+fn explain_range(evidence: Evidence, picture: Picture, range: Range) -> Text {
+  dates = if range.period().written() is some(written) { "dated {written}" } else { "is undated" }
+  note = description(evidence, picture)
+  "{name(evidence, picture)} {dates}{if note.is_empty() { "" } else { ": {note}" }}\n"
+    + explain_bound("no earlier", range.first)
+    + explain_bound("no later", range.last)
+}
+
+pub fn of_dates(evidence: Evidence, found: [Range]) -> Text {
+  List.filled_by(found.size, picture => explain_range(evidence, picture, found[picture])).join("\n")
 }

@@ -125,3 +125,8 @@ test "a loop's text can't control the terminal" {
   evidence = with_escape_in_name("picture a\na before a: \u{1b}[2J")
   expect not of_loops(evidence, loops.find(evidence)).has('\u{1b}')
 }
+
+test "the dates and their reasons can't control the terminal" {
+  evidence = with_escape_in_name("picture a: \u{1b}[1m\na dated 1900: \u{1b}[2J")
+  expect not of_dates(evidence, ranges.find(evidence)).has('\u{1b}')
+}
