@@ -214,7 +214,7 @@ type Roster {
 fn Roster.find(self, name: Str) -> Int? { @numbers.get(name_key(name)) }
 
 fn Roster.add(edit self, label: Label) {
-  require @find(label.name) is none
+  proved require @find(label.name) is none
 
   @numbers[name_key(label.name)] = @labels.size
   @labels.push(label)

@@ -93,17 +93,32 @@ pub proof fn constraints_mean_the_clues(evidence: Evidence, order: List<Int>) {
   claim evidence.allows(order) == (evidence.constraints() is some(found) and found.allows(order))
 }
 
+// The clues that can put one subject before or after another. They're gathered once for each
+// subject, since there are too many pairs to search all of the clues for each.
+data Mentions { as_earlier: List<Sequence>, ends_first: Dating?, starts_last: Dating? }
+
+fn Evidence.mentions(self, subject: Subject) -> Mentions {
+  dates = @datings.filter(clue => clue.subject == subject)
+  Mentions {
+    as_earlier: @sequences.filter(clue => clue.earlier == subject),
+    ends_first: dates.min_by(clue => clue.period.last),
+    starts_last: dates.max_by(clue => clue.period.first),
+  }
+}
+
 // A subject with two dates that can't both be true is earlier than itself, which is a loop.
-fn Evidence.reason(self, earlier: Subject, later: Subject) -> Reason? {
+fn Evidence.reason(self, earlier: Subject, later: Subject, mentions: [Mentions]) -> Reason? {
+  proved require max(earlier, later) < mentions.size
+  proved require mentions[earlier] == @mentions(earlier), mentions[later] == @mentions(later)
   claim (result is not none) == @demands(earlier, later)
   claim if result is some(reason) { @supports(Link { earlier, later, reason }) }
 
-  if @sequences.first_where(clue => clue.earlier == earlier and clue.later == later) is some(clue) {
+  if mentions[earlier].as_earlier.first_where(clue => clue.later == later) is some(clue) {
     return :stated(clue.source)
   }
 
-  ends_first = try @datings.filter(clue => clue.subject == earlier).min_by(clue => clue.period.last)
-  starts_last = try @datings.filter(clue => clue.subject == later).max_by(clue => clue.period.first)
+  ends_first = try mentions[earlier].ends_first
+  starts_last = try mentions[later].starts_last
   if not ends_first.period.is_wholly_before(starts_last.period) { return none }
   :dated(ends_first.source, starts_last.source)
 }
@@ -131,13 +146,18 @@ pub fn Evidence.links(self) -> List<Link> {
     }
   }
 
+  mentions = List.filled_by(@subject_count(), subject => @mentions(subject))
   var links = List<Link>()
   for earlier in 0..@subject_count() {
     invariant every link in links { @supports(link) }
-    invariant every link in links { @reason(link.earlier, link.later) == some(link.reason) }
+    invariant every link in links {
+      @reason(link.earlier, link.later, mentions) == some(link.reason)
+    }
 
     for later in 0..@subject_count() {
-      if @reason(earlier, later) is some(reason) { links.push(Link { earlier, later, reason }) }
+      if @reason(earlier, later, mentions) is some(reason) {
+        links.push(Link { earlier, later, reason })
+      }
     }
   }
 

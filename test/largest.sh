@@ -4,6 +4,8 @@ set -eu
 
 pictures() { seq "$1" | sed 's/^/picture p/'; }
 
+events() { seq "$1" | sed 's/^/event e/'; }
+
 expect_lines() {
   found=$(grep -cE -- "$2" out) || true
   [ "$found" = "$1" ] || { echo "expected $1 lines like '$2', but got $found"; exit 1; }
@@ -37,3 +39,44 @@ code=0
 } | "$PROGRAM" > out || code=$?
 [ "$code" = 1 ]
 expect_lines 276 '^Loop: '
+
+# A chain runs through 100 events and then 24 pictures. It's listed backwards, many times over.
+{
+  pictures 24
+  events 100
+  awk 'BEGIN {
+    for (n = 0; n < 900; n++) {
+      for (i = 23; i >= 1; i--) print "p" i " before p" i + 1
+      print "e100 before p1"
+      for (i = 99; i >= 1; i--) print "e" i " before e" i + 1
+    }
+    for (n = 0; n < 49300; n++) print "e" n % 100 + 1 " dated " 1900 - n % 100 " to 2000"
+  }'
+} > chain
+"$PROGRAM" chain > out
+expect_lines 1 '^24 pictures, 100 events, 160,000 clues, 1 order possible'
+"$PROGRAM" --dates chain > out
+expect_lines 24 '^p[0-9]+ dated 1900 or later$'
+expect_lines 24 '^    line 110825: e1 dated 1900 to 2000$'
+expect_lines 24 '^    line 247: e1 before e2$'
+expect_lines $((24 * 100 + 24 * 23 / 2)) ' before '
+
+# Counting these orders takes about 10 s of the processor's time, so --dates mustn't wait for that.
+pictures 24 > box
+(ulimit -t 2; "$PROGRAM" --dates box > out)
+expect_lines 24 ' is undated$'
+printf 'event fire\nfire before fire\n' >> box
+code=0
+(ulimit -t 2; "$PROGRAM" --dates box > out) || code=$?
+[ "$code" = 1 ]
+expect_lines 1 '^Loop: fire -> fire$'
+
+# Each of the 124 has two dates that don't overlap, so it's a loop, and so is each pair.
+code=0
+{
+  pictures 24
+  events 100
+  { pictures 24; events 100; } | awk '{ print $2 " dated 1800"; print $2 " dated 1900" }'
+} | "$PROGRAM" --dates > out || code=$?
+[ "$code" = 1 ]
+expect_lines $((124 + 124 * 123 / 2)) '^Loop: '
