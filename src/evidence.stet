@@ -1,7 +1,7 @@
 // The pictures, the events and the clues about them, and which each clue puts before which.
 import ./orders { Constraints, is_before, is_order, max_pictures }
 import ./periods { Period }
-import ./precedence { Precedence, agree }
+import ./precedence { Precedence, Timeline, agree }
 
 pub const max_events = 100
 
@@ -83,8 +83,8 @@ pub spec fn Evidence.allows_timeline(self, timeline: [Int]) -> Bool {
 
 // True if `order` has each picture once, and the events can be fitted into it.
 pub spec fn Evidence.allows(self, order: [Int]) -> Bool {
-  is_order(@pictures.size, order) and any timeline: List<Int> {
-    @allows_timeline(timeline) and agree(@pictures.size, order, timeline)
+  is_order(@pictures.size, order) and any timeline: Timeline {
+    @allows_timeline(timeline.order) and agree(@pictures.size, order, timeline.order)
   }
 }
 

@@ -1,11 +1,16 @@
 // Takes the events out of a set of "this before that" demands, and keeps all that they implied.
 //
 // Pictures and events are just numbers here, and the events have the higher ones.
-import ./orders { is_before }
+part proofs/fitting
+
+import ./orders { has_no_repeats, is_before, is_order }
 
 // Which have to come before which.
 pub type Precedence { pub readonly size: Size, is_earlier: List<List<Bool>> }
   claim @is_earlier.size == @size and every row in @is_earlier { row.size == @size }
+
+// An order of the pictures and the events together.
+pub spec data Timeline { order: List<Int> }
 
 // True if the two lists have those numbered below `size` in the same order.
 pub spec fn agree(size: Int, one: [Int], other: [Int]) -> Bool {
@@ -15,6 +20,11 @@ pub spec fn agree(size: Int, one: [Int], other: [Int]) -> Bool {
 }
 
 pub fn Precedence.new(size: Size) -> Precedence {
+  claim result.size == size
+  claim every a in 0..size {
+    every b in 0..size { not result.demands(a, b) }
+  }
+
   Precedence { size, is_earlier: List.filled(size, List.filled(size, false)) }
 }
 
@@ -24,14 +34,41 @@ pub fn Precedence.demands(self, a: Int, b: Int) -> Bool {
 
 pub fn Precedence.add(edit self, earlier: Size, later: Size) {
   require earlier < @size, later < @size
+  claim @size == old @size
+  claim every a in 0..@size {
+    every b in 0..@size {
+      @demands(a, b) == ((old self).demands(a, b) or a == earlier and b == later)
+    }
+  }
 
   @is_earlier[earlier][later] = true
+}
+
+pub spec fn Precedence.is_obeyed_by(self, order: [Int]) -> Bool {
+  every a in 0..@size {
+    every b in 0..@size {
+      if @demands(a, b) { is_before(order, a, b) }
+    }
+  }
+}
+
+pub spec fn Precedence.allows(self, order: [Int]) -> Bool {
+  is_order(@size, order) and @is_obeyed_by(order)
+}
+
+// True if those numbered from `size` up can be fitted into this order of the rest.
+pub spec fn Precedence.can_complete(self, size: Int, order: [Int]) -> Bool {
+  any timeline: Timeline {
+    @allows(timeline.order) and agree(size, order, timeline.order)
+  }
 }
 
 // Whatever came before the last one now comes before all that followed it. Nothing else is needed
 // to leave it a place, unless it's before itself, and then there's no result.
 fn Precedence.without_last(self) -> Precedence? {
   require @size > 0
+  claim (result is none) == @demands(@size - 1, @size - 1)
+  claim if result is some(rest) { rest.is_shortened_from(self) }
 
   last = @size - 1
   if @demands(last, last) { return none }
@@ -46,10 +83,43 @@ fn Precedence.without_last(self) -> Precedence? {
 // the others form a loop by themselves.
 pub fn Precedence.among_first(self, size: Size) -> Precedence? {
   require size <= @size
+  decreases @size
+  claim if result is some(kept) { kept.size == size }
+
+  // No order is lost: whatever met all of the demands meets those that are left.
+  claim every timeline: Timeline {
+    if has_no_repeats(timeline.order) and @is_obeyed_by(timeline.order) {
+      result is some(kept) and kept.is_obeyed_by(timeline.order)
+    }
+  }
+
+  // No order is gained: if one meets the demands that are left, the others can be fitted into it.
+  claim every timeline: Timeline {
+    if result is some(kept) and kept.allows(timeline.order) { @can_complete(size, timeline.order) }
+  }
 
   if size == @size { return self }
-  (try @without_last()).among_first(size)
+  rest = @without_last() else {
+    proof nothing_precedes_itself(self, @size - 1)
+    return none
+  }
+
+  proof shortening_loses_no_order(self, rest)
+  proof shortening_gains_no_order(self, rest, size)
+  rest.among_first(size)
 }
 
 // Whichever member of a loop is taken out last is by then before itself.
-pub fn Precedence.has_loop(self) -> Bool { @among_first(0) is none }
+pub fn Precedence.has_loop(self) -> Bool {
+  claim if result {
+    every timeline: Timeline {
+      not (has_no_repeats(timeline.order) and @is_obeyed_by(timeline.order))
+    }
+  } else {
+    any timeline: Timeline { @allows(timeline.order) }
+  }
+
+  spec empty = Timeline { order: [] }
+  prove if @among_first(0) is some(kept) { kept.allows(empty.order) }
+  @among_first(0) is none
+}

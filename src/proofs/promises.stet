@@ -81,8 +81,8 @@ pub proof fn the_quoted_clues_allow_no_order(found: Loop, quoted: Evidence, orde
   require every link in found.links { quoted.supports(link) }
   claim not quoted.allows(order)
 
-  prove every timeline: List<Int> { not quoted.allows_timeline(timeline) } by {
-    if orders.has_no_repeats(timeline) { each_loop_has_a_wrong_step(found, timeline) }
+  prove every timeline: Timeline { not quoted.allows_timeline(timeline.order) } by {
+    if orders.has_no_repeats(timeline.order) { each_loop_has_a_wrong_step(found, timeline.order) }
   }
 }
 
