@@ -81,6 +81,10 @@ pub spec fn Evidence.allows_timeline(self, timeline: [Int]) -> Bool {
     }
 }
 
+pub spec fn Evidence.has_timeline(self) -> Bool {
+  any timeline: Timeline { @allows_timeline(timeline.order) }
+}
+
 // True if `order` has each picture once, and the events can be fitted into it.
 pub spec fn Evidence.allows(self, order: [Int]) -> Bool {
   is_order(@pictures.size, order) and any timeline: Timeline {
@@ -91,6 +95,10 @@ pub spec fn Evidence.allows(self, order: [Int]) -> Bool {
 // No clue is dropped on its way to the count, and none is made up.
 pub proof fn constraints_mean_the_clues(evidence: Evidence, order: List<Int>) {
   claim evidence.allows(order) == (evidence.constraints() is some(found) and found.allows(order))
+
+  spec given = Timeline { order }
+  prove evidence.allows(given.order)
+    == (evidence.constraints() is some(found) and found.allows(given.order))
 }
 
 // The clues that can put one subject before or after another. They're gathered once for each
@@ -183,13 +191,29 @@ fn Evidence.precedence(self) -> Precedence {
   precedence
 }
 
-// What the clues demand of the pictures alone, or none if they contradict each other.
-pub fn Evidence.constraints(self) -> Constraints? {
-  among_pictures = try @precedence().among_first(@pictures.size)
-  if among_pictures.has_loop() { return none }
-  var constraints = Constraints.new(@pictures.size)
-  for earlier in 0..@pictures.size {
-    for later in 0..@pictures.size {
+fn as_constraints(among_pictures: Precedence) -> Constraints {
+  require among_pictures.size <= max_pictures
+  claim result.size == among_pictures.size
+  claim every a in 0..result.size {
+    every b in 0..result.size { result.demands(a, b) == among_pictures.demands(a, b) }
+  }
+
+  var constraints = Constraints.new(among_pictures.size)
+  for earlier in 0..among_pictures.size {
+    invariant every a in 0..constraints.size {
+      every b in 0..constraints.size {
+        constraints.demands(a, b) == (a < earlier and among_pictures.demands(a, b))
+      }
+    }
+
+    for later in 0..among_pictures.size {
+      invariant every a in 0..constraints.size {
+        every b in 0..constraints.size {
+          constraints.demands(a, b)
+            == ((a < earlier or a == earlier and b < later) and among_pictures.demands(a, b))
+        }
+      }
+
       if among_pictures.demands(earlier, later) { constraints.add(earlier, later) }
     }
   }
@@ -197,4 +221,41 @@ pub fn Evidence.constraints(self) -> Constraints? {
   constraints
 }
 
-pub fn Evidence.is_contradictory(self) -> Bool { @constraints() is none }
+// What the clues demand of the pictures alone, or none if they contradict each other.
+pub fn Evidence.constraints(self) -> Constraints? {
+  claim never panics
+  claim terminates
+  claim if result is some(found) { found.size == @pictures.size }
+  claim every given: Timeline {
+    @allows(given.order) == (result is some(found) and found.allows(given.order))
+  }
+
+  claim (result is not none) == @has_timeline()
+  claim if result is some(found) {
+    any given: Timeline { found.allows(given.order) }
+  }
+
+  whole = @precedence()
+  prove every timeline: Timeline {
+    whole.allows(timeline.order) == @allows_timeline(timeline.order)
+  }
+
+  among_pictures = try whole.among_first(@pictures.size)
+  if among_pictures.has_loop() { return none }
+  constraints = as_constraints(among_pictures)
+  prove every given: Timeline {
+    constraints.allows(given.order) == among_pictures.allows(given.order)
+  }
+
+  prove every given: Timeline {
+    if @allows(given.order) { among_pictures.allows(given.order) }
+  }
+
+  constraints
+}
+
+pub fn Evidence.is_contradictory(self) -> Bool {
+  claim result == not @has_timeline()
+
+  @constraints() is none
+}

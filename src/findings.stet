@@ -20,6 +20,12 @@ pub fn outcome(evidence: Evidence) -> Outcome {
   }
 
   constraints = evidence.constraints() else return :contradictory(loops.find(evidence))
+  prove every given: Timeline {
+    if constraints.allows(given.order) { constraints.allowed_orders().size > 0 }
+  } by {
+    orders.each_allowed_order_is_listed_once(constraints, given.order)
+  }
+
   :consistent(orders.count(constraints))
 }
 

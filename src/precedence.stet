@@ -83,30 +83,45 @@ fn Precedence.without_last(self) -> Precedence? {
 // the others form a loop by themselves.
 pub fn Precedence.among_first(self, size: Size) -> Precedence? {
   require size <= @size
-  decreases @size
-  claim if result is some(kept) { kept.size == size }
+  claim if result is some(left) { left.size == size }
 
   // No order is lost: whatever met all of the demands meets those that are left.
   claim every timeline: Timeline {
     if has_no_repeats(timeline.order) and @is_obeyed_by(timeline.order) {
-      result is some(kept) and kept.is_obeyed_by(timeline.order)
+      result is some(left) and left.is_obeyed_by(timeline.order)
     }
   }
 
   // No order is gained: if one meets the demands that are left, the others can be fitted into it.
   claim every timeline: Timeline {
-    if result is some(kept) and kept.allows(timeline.order) { @can_complete(size, timeline.order) }
+    if result is some(left) and left.allows(timeline.order) { @can_complete(size, timeline.order) }
   }
 
-  if size == @size { return self }
-  rest = @without_last() else {
-    proof nothing_precedes_itself(self, @size - 1)
-    return none
+  var kept = copy self
+  while kept.size > size {
+    decreases kept.size
+    invariant size <= kept.size <= @size
+    invariant every timeline: Timeline {
+      if has_no_repeats(timeline.order) and @is_obeyed_by(timeline.order) {
+        kept.is_obeyed_by(timeline.order)
+      }
+    }
+
+    invariant every timeline: Timeline {
+      if kept.can_complete(size, timeline.order) { @can_complete(size, timeline.order) }
+    }
+
+    rest = kept.without_last() else {
+      proof nothing_precedes_itself(kept, kept.size - 1)
+      return none
+    }
+
+    proof shortening_loses_no_order(kept, rest)
+    proof shortening_gains_no_order(kept, rest, size)
+    kept = rest
   }
 
-  proof shortening_loses_no_order(self, rest)
-  proof shortening_gains_no_order(self, rest, size)
-  rest.among_first(size)
+  kept
 }
 
 // Whichever member of a loop is taken out last is by then before itself.
@@ -120,6 +135,6 @@ pub fn Precedence.has_loop(self) -> Bool {
   }
 
   spec empty = Timeline { order: [] }
-  prove if @among_first(0) is some(kept) { kept.allows(empty.order) }
+  prove if @among_first(0) is some(left) { left.allows(empty.order) }
   @among_first(0) is none
 }
