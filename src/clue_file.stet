@@ -409,13 +409,7 @@ fn gather_names(lines: [Line], edit mistakes: List<Mistake>) -> Names {
   claim result.is_only_from(lines)
 
   var names = Names {}
-  for at, line in lines {
-    invariant if mistakes.is_empty() {
-      every done in lines[..at] { names.has(done) }
-    }
-
-    invariant names.is_only_from(lines)
-
+  for line in lines {
     names.add(line) catch problem {
       mistakes.push(Mistake { line_number: line.source.line_number, problem })
     }

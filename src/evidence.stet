@@ -95,10 +95,6 @@ pub spec fn Evidence.allows(self, order: [Int]) -> Bool {
 // No clue is dropped on its way to the count, and none is made up.
 pub proof fn constraints_mean_the_clues(evidence: Evidence, order: List<Int>) {
   claim evidence.allows(order) == (evidence.constraints() is some(found) and found.allows(order))
-
-  spec given = Timeline { order }
-  prove evidence.allows(given.order)
-    == (evidence.constraints() is some(found) and found.allows(given.order))
 }
 
 // The clues that can put one subject before or after another. They're gathered once for each
@@ -157,7 +153,6 @@ pub fn Evidence.links(self) -> List<Link> {
   mentions = List.filled_by(@subject_count(), subject => @mentions(subject))
   var links = List<Link>()
   for earlier in 0..@subject_count() {
-    invariant every link in links { @supports(link) }
     invariant every link in links {
       @reason(link.earlier, link.later, mentions) == some(link.reason)
     }
@@ -200,12 +195,6 @@ fn as_constraints(among_pictures: Precedence) -> Constraints {
 
   var constraints = Constraints.new(among_pictures.size)
   for earlier in 0..among_pictures.size {
-    invariant every a in 0..constraints.size {
-      every b in 0..constraints.size {
-        constraints.demands(a, b) == (a < earlier and among_pictures.demands(a, b))
-      }
-    }
-
     for later in 0..among_pictures.size {
       invariant every a in 0..constraints.size {
         every b in 0..constraints.size {
@@ -235,12 +224,7 @@ pub fn Evidence.constraints(self) -> Constraints? {
     any given: Timeline { found.allows(given.order) }
   }
 
-  whole = @precedence()
-  prove every timeline: Timeline {
-    whole.allows(timeline.order) == @allows_timeline(timeline.order)
-  }
-
-  among_pictures = try whole.among_first(@pictures.size)
+  among_pictures = try @precedence().among_first(@pictures.size)
   if among_pictures.has_loop() { return none }
   constraints = as_constraints(among_pictures)
   prove every given: Timeline {

@@ -85,8 +85,6 @@ pub fn questions(tally: Tally) -> List<Question> {
   var all = List<Question>()
   for a in 0..tally.size {
     for b in a + 1..tally.size {
-      invariant every question in all { question.a < a or question.a == a and question.b < b }
-
       all.push(Question { a, b, if_yes: tally.before[a][b], if_no: tally.before[b][a] })
     }
   }

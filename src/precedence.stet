@@ -100,12 +100,6 @@ pub fn Precedence.among_first(self, size: Size) -> Precedence? {
   var kept = copy self
   while kept.size > size {
     decreases kept.size
-    invariant size <= kept.size <= @size
-    invariant every timeline: Timeline {
-      if has_no_repeats(timeline.order) and @is_obeyed_by(timeline.order) {
-        kept.is_obeyed_by(timeline.order)
-      }
-    }
 
     invariant every timeline: Timeline {
       if kept.can_complete(size, timeline.order) { @can_complete(size, timeline.order) }
@@ -134,7 +128,5 @@ pub fn Precedence.has_loop(self) -> Bool {
     any timeline: Timeline { @allows(timeline.order) }
   }
 
-  spec empty = Timeline { order: [] }
-  prove if @among_first(0) is some(left) { left.allows(empty.order) }
   @among_first(0) is none
 }

@@ -112,9 +112,8 @@ fn without_repeats(sequences: [Sequence]) -> List<Sequence> {
   claim every clue in sequences { has_pair(result, clue.earlier, clue.later) }
 
   var seen = Set<(Subject, Subject)>(), firsts = List<Sequence>()
-  for at, clue in sequences {
+  for clue in sequences {
     invariant every pair in seen { has_pair(firsts, pair.0, pair.1) }
-    invariant every done in sequences[..at] { has_pair(firsts, done.earlier, done.later) }
 
     if seen.add((clue.earlier, clue.later)) { firsts.push(clue) }
   }
@@ -147,7 +146,6 @@ fn bounds(evidence: Evidence, end: End) -> List<Bound?> {
 
       given = best[end.giver(clue)] else continue
       offer = Bound { dating: given.dating, steps: given.steps + [clue] }
-      proof one_step_further(evidence, end, given, clue, offer)
       if end.offer(offer, edit best[end.receiver(clue)]) { is_settled = false }
     }
 
@@ -232,6 +230,8 @@ pub fn find(evidence: Evidence) -> List<Range> {
 
   (firsts, lasts) = (bounds(evidence, :first), bounds(evidence, :last))
   proof ranges_are_exact(evidence, firsts, lasts)
+
+  // The same two lemmas serve both ends.
   proof reasons_are_shortest(evidence, :first, firsts)
   proof reasons_are_shortest(evidence, :last, lasts)
   proof reasons_force_their_ends(evidence, :first, firsts)

@@ -99,15 +99,7 @@ proof fn fitted_precedes(whole: Precedence, event: Int, order: [Int], b: Int) {
   decreases order.size
   claim is_before(fitted(whole, event, order), event, b)
 
-  if has_predecessor(whole, event, order) {
-    prove every a in 0..whole.size {
-      if is_before(order, a, b) { order[1..].has(b) }
-    } by {
-      orders.is_before_members(order, a, b)
-    }
-
-    fitted_precedes(whole, event, order[1..], b)
-  }
+  if has_predecessor(whole, event, order) { fitted_precedes(whole, event, order[1..], b) }
 }
 
 proof fn fitted_is_allowed(whole: Precedence, rest: Precedence, order: [Int]) {
@@ -120,7 +112,7 @@ proof fn fitted_is_allowed(whole: Precedence, rest: Precedence, order: [Int]) {
 
   fitted_has_no_repeats(whole, event, order)
   prove every a in longer { 0 <= a < whole.size } by { fitted_has(whole, event, order, a) }
-  prove every a in 0..whole.size { longer.has(a) } by { fitted_has(whole, event, order, a) }
+  prove every a in 0..whole.size { longer.has(a) }
   prove every a in 0..event {
     every b in 0..event { is_before(order, a, b) == is_before(longer, a, b) }
   } by {
@@ -151,8 +143,6 @@ proof fn shortening_gains_no_order(whole: Precedence, rest: Precedence, size: In
       }
     } by {
       fitted_is_allowed(whole, rest, timeline.order)
-      spec longer = Timeline { order: fitted(whole, rest.size, timeline.order) }
-      prove whole.allows(longer.order) and agree(size, given.order, longer.order)
     }
   }
 }

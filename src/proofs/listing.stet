@@ -97,7 +97,7 @@ spec fn obeys(constraints: Constraints, left: PictureSet, order: [Int]) -> Bool 
   }
 }
 
-pub proof fn is_before_members(order: [Int], a: Int, b: Int) {
+proof fn is_before_members(order: [Int], a: Int, b: Int) {
   claim if is_before(order, a, b) { order.has(a) and order[1..].has(b) }
 
   if order.size > 0 { is_before_members(order[1..], a, b) }

@@ -10,6 +10,7 @@ pub proof fn each_consistent_order_counts_once(evidence: Evidence, order: List<I
   claim consistent_orders(evidence).count_of(order) == Int(evidence.allows(order))
   claim consistent_orders(evidence).has(order) == evidence.allows(order)
 
+  // The clues mean the constraints, whose orders are each listed once.
   constraints_mean_the_clues(evidence, order)
   if evidence.constraints() is some(constraints) {
     orders.each_allowed_order_is_listed_once(constraints, order)
@@ -72,6 +73,8 @@ pub proof fn each_loop_has_a_wrong_step(found: Loop, truth: List<Int>) {
 
   if every link in found.links { is_before(truth, link.earlier, link.later) } {
     true_steps_lead_on(found, truth, found.links.size - 1)
+
+    // The steps would lead from the loop's start back to it.
     orders.never_before_itself(truth, found.links[0].earlier)
   }
 }

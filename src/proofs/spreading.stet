@@ -42,18 +42,6 @@ spec fn End.are_settled(self, best: [Bound?], evidence: Evidence) -> Bool {
     and @heed_sequences(best, evidence.sequences)
 }
 
-proof fn one_step_further(
-  evidence: Evidence,
-  end: End,
-  given: Bound,
-  clue: Sequence,
-  longer: Bound,
-) {
-  require end.is_reason(given, evidence, end.giver(clue)), evidence.sequences.has(clue)
-  require longer.dating == given.dating, longer.steps == given.steps + [clue]
-  claim end.is_reason(longer, evidence, end.receiver(clue))
-}
-
 proof fn no_chain_is_better(
   evidence: Evidence,
   end: End,
@@ -67,10 +55,7 @@ proof fn no_chain_is_better(
   decreases steps
   claim end.is_as_good(held_by(best, end.reached(other, steps)), other.dating, steps)
 
-  if steps > 0 {
-    no_chain_is_better(evidence, end, best, other, steps - 1)
-    prove evidence.sequences.has(other.steps[steps - 1])
-  }
+  if steps > 0 { no_chain_is_better(evidence, end, best, other, steps - 1) }
 }
 
 proof fn reasons_are_shortest(evidence: Evidence, end: End, best: [Bound?]) {
@@ -138,7 +123,6 @@ proof fn chain_follows_timeline(
   if steps > 0 {
     chain_follows_timeline(evidence, end, bound, order, steps - 1)
     spec middle = end.reached(bound, steps - 1)
-    prove evidence.sequences.has(bound.steps[steps - 1])
     if middle != start {
       match end {
         :first => orders.before_is_transitive(order, start, middle, reached)
@@ -166,6 +150,7 @@ proof fn ends_never_cross(evidence: Evidence, first: Bound, last: Bound, subject
       orders.before_is_transitive(order, start, subject, end)
     }
 
+    // Crossed dates would put `end` before `start` too.
     if is_before(order, start, end) and is_before(order, end, start) {
       orders.before_is_transitive(order, start, end, start)
     }
