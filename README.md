@@ -1,11 +1,12 @@
 # photo-order
 
-Counts every order in which a box of undated photographs could have been taken, given some clues and a few dates. It prints each picture's possible positions, the share of orders on either side of each pair, and the pair that's most useful to research next.
+Counts every order in which a box of undated photographs could have been taken, given some clues and a few dates. It prints each picture's possible positions, the share of orders on either side of each pair, and the pair that's most useful to research next. With `--dates`, it prints each picture's dates and the evidence for them instead.
 
     stet build -o tmp/photo-order
     tmp/photo-order examples/town.txt
+    tmp/photo-order --dates examples/town.txt
 
-With no file, it reads standard input. It takes up to 24 pictures. Twenty take about half a second, and 24 with no clues take about 10 seconds and 520 MB.
+With no file, it reads standard input. It takes up to 24 pictures and 100 events. Twenty pictures take about half a second, and 24 with no clues take about 10 seconds and 520 MB. `--dates` counts nothing, so it doesn't take that time.
 
 ## The clue file
 
@@ -60,7 +61,44 @@ If the clues contradict each other, nothing is counted. Add `works dated 1912` t
 
     At least one line in each loop is wrong. Correct it, and run this again.
 
-The exit code is 0 for a report, 1 for a contradiction, 2 for input that can't be used, and 3 if the output couldn't be written. It's 141 if the output's reader stops early, as `head` does. Every line that can't be understood is listed, and then there's no report.
+The exit code is 0 for a report or the dates, 1 for a contradiction, 2 for input that can't be used, and 3 if the output couldn't be written. It's 141 if the output's reader stops early, as `head` does. Every line that can't be understood is listed, and then there's no report.
+
+## Events
+
+`event NAME` lists something that happened at one moment, so building work is two events. It may have a note, and it needn't have a date. Clues name events just as they name pictures. Names follow the same rules, and no picture and event may share one.
+
+    picture ferry: The ferry, no bridge
+    picture fair: Fair day
+    picture quay: Turf boats
+    event bridge: The bridge opens
+    bridge dated 1889
+    ferry before bridge
+    fair after bridge
+    fair dated 1910 or earlier: postmark
+
+Orders are of the pictures alone. An order counts once if the events can be fitted into it, in however many ways, so this report starts with `3 pictures, 1 event, 4 clues, 3 orders possible.` An event has no position, is in no pair, and is never the question to research. A loop may pass through events, or hold only events.
+
+## Dates for the catalog
+
+With `--dates`, that file gives:
+
+    ferry dated 1889 or earlier: The ferry, no bridge
+      no later, because
+        line 5: bridge dated 1889
+        line 6: ferry before bridge
+
+    fair dated 1889 to 1910: Fair day
+      no earlier, because
+        line 5: bridge dated 1889
+        line 7: fair after bridge
+      no later, because
+        line 8: fair dated 1910 or earlier: postmark
+
+    quay is undated: Turf boats
+
+A range runs from the first day that all the clues allow to the last. "Before" and "after" allow the same day. Both ends are written as years if that's exact, else as months if that's exact, and else as days.
+
+Each reason quotes the fewest lines that force that end: a `dated` line, and then each clue that leads from it to the picture. A contradiction or a mistake gives the same output and exit code as without `--dates`, and no dates.
 
 ## What's proved and what's tested
 
@@ -70,26 +108,32 @@ These hold for any clues, on runs that finish. `stet prove --list-claims` lists 
 
 Reading the file (src/clue_file.stet and src/periods.stet):
 
-- If a file is accepted, every line that isn't blank or a comment has become a picture or a clue. No clue is made up, each is about the pictures that its line names, and each keeps that line's number and text.
+- If a file is accepted, every line that isn't blank or a comment has become a picture, an event or a clue, as it says. No clue is made up, each is about the pictures or events that its line names, and each keeps that line's number and text.
 - A line is skipped as a comment only if it starts with one or more `#`, followed by a space or the end of the line. Of any other line, only a note is set aside, and that starts at the first colon that's followed by a space or the end of the line.
 - No word before a note is ignored. In a line that's accepted, each one is a name, a keyword or a part of a date, in one of the forms above.
-- No picture is made up, and no two have names that match.
+- No picture or event is made up, and no two of them have names that match.
 
 That proof stops short of where a line ends, what counts as a space after a `#` or a colon, which words are years and months, which days a date covers, which names match, and that a good file is accepted. Those are only tested.
 
-Counting (src/orders.stet, src/findings.stet and src/proofs/promises.stet):
+Counting (src/precedence.stet, src/evidence.stet, src/orders.stet, src/findings.stet and src/proofs/promises.stet):
 
-- Each order that respects all the clues and dates is counted once, and no other is. That holds for the total, for each side of each pair and for each position.
+- An order of the pictures is counted once if the events can be fitted into it so as to respect all the clues and dates, and no other is counted. That holds for the total, for each side of each pair and for each position.
 - The two sides of a pair sum exactly to the total.
 - A picture is found to be definitely earlier exactly when every consistent order agrees, and a position is found to be possible exactly when some order has it.
 - The best questions are exactly the open pairs that leave the fewest orders after their less helpful answer, each listed once.
 
 Contradictions (src/evidence.stet, src/loops.stet and src/proofs/promises.stet):
 
-- The clues are found to be contradictory exactly when no order respects them all.
+- The clues are found to be contradictory exactly when no order of the pictures and events respects them all, with or without `--dates`.
 - Each step of a loop is demanded by the clues, and the lines that it holds for quoting are a clue, or two dates, that demand that step.
 - A loop's own lines allow no order, so at least one of them is wrong, however the pictures were really taken.
 - No two loops share a step.
+
+Dates (src/ranges.stet):
+
+- Ranges are only worked out for clues that don't contradict each other, and there's one for each picture.
+- A picture's range holds a day exactly when it can be given that day, and every other picture and event some day, so that all the clues are true.
+- The lines held for an end are a date and then clues that lead from it to the picture. They force that end by themselves, and no shorter such chain gives it.
 
 These proofs stop at the findings, before they're laid out. Just three things are proved of the report's words (src/report.stet and src/figures.stet):
 
@@ -108,7 +152,9 @@ The command stops with an error and exit code 101 if one of these fails, and pri
 ### Only tested
 
 - Splitting the file into lines, what counts as a space after a `#` or a colon, what a date means, refusing hidden characters and names that start with `#` or end in a colon, which names match, and the list of mistakes in a file that's refused.
-- That the loops come shortest first, and that no contradiction is left among the steps that aren't shown.
+- Which of several equally short reasons is quoted, and how a range is written as years, months or days.
+- That `--dates` gives the same output for a contradiction or a mistake, and doesn't wait for the counts.
+- That the loops come shortest first, where each starts, and that no contradiction is left among the steps that aren't shown.
 - Rounding, the exit codes, and the rest of the report: that each name, number and quoted line is printed in its place, and that the first of the best questions is the one asked.
 
-For up to six pictures, the tests compare every word of the report with a model that lists every order. For four, they read the printed loops back and check them against the file. They also run the built program on 24 pictures.
+For up to six pictures and events, the tests compare every word of the report with a model that lists every order. For four, they read the printed loops back and check them against the file, and compare the ranges and their reasons with a model that tries every day and every chain. They also run the built program on 24 pictures and 100 events.

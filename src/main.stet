@@ -23,7 +23,7 @@ import ./report
 //   event opening: The bridge opens
 //   fair after opening
 //
-// An event happened at one moment. Clues name it as they do a picture, but it's in no order.
+// An event happened at one moment. Clues name it as they do a picture, but it gets no position.
 data Options {
   file: cli.File?,
   dates: Bool,  // print each picture's dates and the lines behind them, in place of the report
