@@ -4,7 +4,7 @@
 None.
 
 ## Rules that must always hold
-1. Every order of the pictures that the events can be fitted into, respecting all the clues, is counted once, and no other order is.
+1. Every order of the chosen pictures that the other pictures and the events can be fitted into, respecting all the clues, is counted once, and no other order is. Without `--only`, all the pictures are chosen.
 2. One picture is called definitely earlier only when every consistent order agrees.
 3. Contradictory clues are shown as a loop, and no clue is ever silently dropped.
 4. For any pair, the counts of the two orderings sum exactly to the total.
@@ -13,6 +13,7 @@ None.
 7. Every word outside a comment or a note is used, or its line is refused.
 8. A picture's range holds exactly the days on which the clues allow it to have been taken, and the lines quoted for an end force that end by themselves.
 9. A contradiction or a mistake gives the same output and exit code with `--dates` as without, and no dates.
+10. Only the chosen pictures get a position, a pair, a question or a block of dates.
 
 ## Other rules
 - The most useful pair is the one nearest to an even split, which leaves the fewest orders after its less helpful answer.
@@ -25,6 +26,9 @@ None.
 - Of equally short reasons for an end of a range, `--dates` quotes the one with the lowest line numbers, compared in the order printed.
 - Only `or earlier` and `or later` leave an end unknown. The years 0000 and 9999 are ends like any other, and a year is always printed with four digits.
 - `--dates` never waits for the orders to be counted, and nor does a contradiction.
+- `--only` leaves out pictures, and never clues. A clue about a picture that isn't chosen still orders and dates those that are, and a contradiction anywhere in the file is shown just as it is without the option.
+- The names after `--only` are looked at once the file is accepted, and before any contradiction is shown. Each one that isn't a picture's gets its own message.
+- Whatever follows `--only` is taken as a name, even if it starts with a dash.
 - Keywords, months and names match in any case, but a fada counts: `cé` isn't `ce`. A month may be cut to three letters. A year has four digits.
 - Names that only look alike are different, such as `O'Brien` and `O’Brien`, or a Latin and a Cyrillic `a`.
 - A month is never written as a number, since `1910-12` could mean a month or three years.
