@@ -32,6 +32,23 @@ pub fn without_events(timelines: [List<Int>], pictures: Int) -> List<List<Int>> 
   Set.of(timelines.map(timeline => timeline.filter(each => each < pictures))).keys().sorted()
 }
 
+// The different orders that these timelines have the chosen in, sorted. Each of the chosen is
+// numbered by its place in `chosen`.
+pub fn orders_among(timelines: [List<Int>], chosen: [Int]) -> List<List<Int>> {
+  Set.of(
+    timelines.map(timeline => timeline.filter_map(each => chosen.find(each).map(at => Int(at))))
+  )
+    .keys()
+    .sorted()
+}
+
+// Every way to choose some of those below `size`, from none of them to all.
+pub fn all_choices(size: Int) -> List<List<Int>> {
+  var choices: List<List<Int>> = [[]]
+  for picture in 0..size { choices += choices.map(chosen => chosen + [picture]) }
+  choices
+}
+
 // True if the pictures can be given days from 0 on, which never go back, and are within each
 // (picture, first, last). It walks through the calendar, and doesn't compare one span with another.
 pub fn can_be_dated(order: [Int], spans: [(Int, Int, Int)]) -> Bool {
@@ -48,3 +65,4 @@ pub fn can_be_dated(order: [Int], spans: [(Int, Int, Int)]) -> Bool {
 }
 
 expect all_orders(3).sorted() == [[0, 1, 2], [0, 2, 1], [1, 0, 2], [1, 2, 0], [2, 0, 1], [2, 1, 0]]
+expect all_choices(2) == [[], [0], [1], [0, 1]]

@@ -1,6 +1,7 @@
-// Takes the events out of a set of "this before that" demands, and keeps all that they implied.
+// Takes the events, and any pictures that aren't chosen, out of a set of "this before that"
+// demands, and keeps all that they implied.
 //
-// Pictures and events are just numbers here, and the events have the higher ones.
+// Pictures and events are just numbers here.
 part proofs/fitting
 
 import ./orders { has_no_repeats, is_before, is_order }
@@ -116,6 +117,23 @@ pub fn Precedence.among_first(self, size: Size) -> Precedence? {
   }
 
   kept
+}
+
+// The same demands, with each numbered by its place in `numbers`.
+fn Precedence.renumbered(self, numbers: [Int]) -> Precedence {
+  is_earlier = numbers.map(a => numbers.map(b => @demands(a, b)))
+  Precedence { size: numbers.size, is_earlier }
+}
+
+// The chosen, and then all the others below `size`.
+fn chosen_first(size: Size, chosen: [Int]) -> List<Int> {
+  chosen + List.filled_by(size, number => Int(number)).filter(number => not chosen.has(number))
+}
+
+// What's demanded of the chosen, for the others to fit among them. In the result, each is numbered
+// by its place in `chosen`. It's none if the others form a loop by themselves.
+pub fn Precedence.among(self, chosen: [Int]) -> Precedence? {
+  @renumbered(chosen_first(@size, chosen)).among_first(chosen.size)
 }
 
 // Whichever member of a loop is taken out last is by then before itself.

@@ -19,6 +19,11 @@ test "a loop of events alone leaves no order of the pictures" {
   expect precedence_of(3, [(1, 2), (2, 1)]).among_first(1) is none
 }
 
+test "a chain through those that aren't chosen joins its two ends, wherever they're listed" {
+  expect precedence_of(5, [(3, 0), (0, 4), (4, 1)]).among([1, 2, 3])?.pairs() == [(2, 0)]
+  expect precedence_of(3, [(0, 1), (1, 0)]).among([2]) is none
+}
+
 fn expect_model(size: Size, kept: Size, pairs: [(Int, Int)]) {
   precedence = precedence_of(size, pairs)
   timelines = model.consistent_orders(size, pairs)
@@ -26,6 +31,11 @@ fn expect_model(size: Size, kept: Size, pairs: [(Int, Int)]) {
 
   orders = precedence.among_first(kept).map(left => model.consistent_orders(kept, left.pairs()))
   expect (orders else []).sorted() == model.without_events(timelines, kept)
+
+  for chosen in model.all_choices(size).filter(chosen => chosen.size == kept) {
+    found = precedence.among(chosen).map(left => model.consistent_orders(kept, left.pairs()))
+    expect (found else []).sorted() == model.orders_among(timelines, chosen)
+  }
 }
 
 test "every set of demands on three matches the model, however many are kept" {
