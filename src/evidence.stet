@@ -1,7 +1,7 @@
 // The pictures, the events and the clues about them, and which each clue puts before which.
 import ./orders { Constraints, is_before, is_order, max_pictures }
 import ./periods { Period }
-import ./precedence { Precedence, Timeline, agree }
+import ./precedence { Precedence, Timeline, agree_on }
 
 pub const max_events = 100
 
@@ -38,6 +38,24 @@ pub fn Evidence.label(self, subject: Subject) -> read Label {
   claim result == @labels()[subject]
 
   if subject < @pictures.size { @pictures[subject] } else { @events[subject - @pictures.size] }
+}
+
+// The pictures that a report is about, in the order listed. Orders and counts number each of them
+// by its place here.
+pub type Chosen = List<Int>
+  where it.size <= max_pictures,
+    every j in 0..it.size {
+      every i in 0..j { it[i] < it[j] }
+    }
+
+pub spec fn Evidence.has_all(self, chosen: [Int]) -> Bool {
+  every picture in chosen { 0 <= picture < @pictures.size }
+}
+
+pub fn Evidence.all_pictures(self) -> Chosen {
+  claim result == range_list(0, @pictures.size)
+
+  List.filled_by(@pictures.size, picture => Int(picture))
 }
 
 pub type Reason = stated(Source) | dated(earlier: Source, later: Source)
@@ -85,16 +103,19 @@ pub spec fn Evidence.has_timeline(self) -> Bool {
   any timeline: Timeline { @allows_timeline(timeline.order) }
 }
 
-// True if `order` has each picture once, and the events can be fitted into it.
-pub spec fn Evidence.allows(self, order: [Int]) -> Bool {
-  is_order(@pictures.size, order) and any timeline: Timeline {
-    @allows_timeline(timeline.order) and agree(@pictures.size, order, timeline.order)
+// True if `order` has each chosen picture once, and the other pictures and the events can be fitted
+// into it.
+pub spec fn Evidence.allows(self, chosen: [Int], order: [Int]) -> Bool {
+  is_order(chosen.size, order) and any timeline: Timeline {
+    @allows_timeline(timeline.order) and agree_on(chosen, order, timeline.order)
   }
 }
 
 // No clue is dropped on its way to the count, and none is made up.
-pub proof fn constraints_mean_the_clues(evidence: Evidence, order: List<Int>) {
-  claim evidence.allows(order) == (evidence.constraints() is some(found) and found.allows(order))
+pub proof fn constraints_mean_the_clues(evidence: Evidence, chosen: Chosen, order: List<Int>) {
+  require evidence.has_all(chosen)
+  claim evidence.allows(chosen, order)
+    == (evidence.constraints(chosen) is some(found) and found.allows(order))
 }
 
 // The clues that can put one subject before or after another. They're gathered once for each
@@ -210,13 +231,14 @@ fn as_constraints(among_pictures: Precedence) -> Constraints {
   constraints
 }
 
-// What the clues demand of the pictures alone, or none if they contradict each other.
-pub fn Evidence.constraints(self) -> Constraints? {
+// What the clues demand of the chosen pictures alone, or none if they contradict each other.
+pub fn Evidence.constraints(self, chosen: Chosen) -> Constraints? {
+  proved require @has_all(chosen)
   claim never panics
   claim terminates
-  claim if result is some(found) { found.size == @pictures.size }
+  claim if result is some(found) { found.size == chosen.size }
   claim every given: Timeline {
-    @allows(given.order) == (result is some(found) and found.allows(given.order))
+    @allows(chosen, given.order) == (result is some(found) and found.allows(given.order))
   }
 
   claim (result is not none) == @has_timeline()
@@ -224,7 +246,7 @@ pub fn Evidence.constraints(self) -> Constraints? {
     any given: Timeline { found.allows(given.order) }
   }
 
-  among_pictures = try @precedence().among_first(@pictures.size)
+  among_pictures = try @precedence().among(chosen)
   if among_pictures.has_loop() { return none }
   constraints = as_constraints(among_pictures)
   prove every given: Timeline {
@@ -232,7 +254,7 @@ pub fn Evidence.constraints(self) -> Constraints? {
   }
 
   prove every given: Timeline {
-    if @allows(given.order) { among_pictures.allows(given.order) }
+    if @allows(chosen, given.order) { among_pictures.allows(given.order) }
   }
 
   constraints
@@ -241,5 +263,5 @@ pub fn Evidence.constraints(self) -> Constraints? {
 pub fn Evidence.is_contradictory(self) -> Bool {
   claim result == not @has_timeline()
 
-  @constraints() is none
+  @constraints([]) is none
 }

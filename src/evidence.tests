@@ -23,9 +23,20 @@ test "two dates for one picture that can't both be true link it to itself" {
   expect evidence.links() == [Link { earlier: 0, later: 0, reason: :dated(line(2), line(1)) }]
 }
 
+fn expect_counts(evidence: Evidence, chosen: Chosen, expected: [List<Int>]) {
+  expect (evidence.constraints(chosen) is none) == expected.is_empty()
+  tally = orders.count(evidence.constraints(chosen) else return)
+  expect tally.total == expected.size
+  for a in 0..chosen.size {
+    for b in 0..chosen.size {
+      expect tally.before[a][b] == expected.count(o => model.is_before(o, a, b))
+    }
+  }
+}
+
 type Few = Int where 0 <= it < 4
 
-test "an order counts exactly when the events can be fitted in, with days that fit every clue" (
+test "an order counts exactly when the rest can be fitted in, with days that fit every clue" (
   stated: List<(Few, Few)>,
   dated: List<(Few, Few, Few)>,
 ) {
@@ -39,14 +50,10 @@ test "an order counts exactly when the events can be fitted in, with days that f
 
   for size in 1..=4 {
     evidence = Evidence { pictures: labels(size), events: labels(4 - size), sequences, datings }
-    expected = model.without_events(timelines, size)
-    expect (evidence.constraints() is none) == expected.is_empty()
-    tally = orders.count(evidence.constraints() else continue)
-    expect tally.total == expected.size
-    for a in 0..size {
-      for b in 0..size {
-        expect tally.before[a][b] == expected.count(o => model.is_before(o, a, b))
-      }
+    expect evidence.is_contradictory() == timelines.is_empty()
+    expect_counts(evidence, evidence.all_pictures(), model.without_events(timelines, size))
+    for chosen in model.all_choices(size) {
+      expect_counts(evidence, chosen, model.orders_among(timelines, chosen))
     }
   }
 }

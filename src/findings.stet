@@ -1,7 +1,7 @@
 // What the counts say: which pairs are settled, where a picture can be, and what to ask next.
 part proofs/promises
 
-import ./evidence { Evidence, constraints_mean_the_clues }
+import ./evidence { Chosen, Evidence, constraints_mean_the_clues }
 import ./loops { Loop }
 import ./orders { Count, Picture, Tally, is_before }
 import ./precedence { Timeline }
@@ -9,17 +9,19 @@ import ./precedence { Timeline }
 pub type Loops = List<Loop> where it.size > 0
 pub type Outcome = consistent(Tally) | contradictory(Loops)
 
-pub fn outcome(evidence: Evidence) -> Outcome {
-  claim (result is :contradictory(_)) == (consistent_orders(evidence).size == 0)
+// The counts are of the chosen pictures, but a loop may be anywhere in the clues.
+pub fn outcome(evidence: Evidence, chosen: Chosen) -> Outcome {
+  proved require evidence.has_all(chosen)
+  claim (result is :contradictory(_)) == (consistent_orders(evidence, chosen).size == 0)
   claim if result is :consistent(tally) {
-    evidence.constraints() is some(constraints) and tally.describes(constraints)
+    evidence.constraints(chosen) is some(constraints) and tally.describes(constraints)
   }
 
   claim if result is :contradictory(shown) {
     every found in shown { found.is_backed_by(evidence) }
   }
 
-  constraints = evidence.constraints() else return :contradictory(loops.find(evidence))
+  constraints = evidence.constraints(chosen) else return :contradictory(loops.find(evidence))
   prove every given: Timeline {
     if constraints.allows(given.order) { constraints.allowed_orders().size > 0 }
   } by {

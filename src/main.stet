@@ -70,7 +70,7 @@ fn main() -> u8 {
     return print_report(0, report.of_dates(evidence, ranges.find(evidence)))
   }
 
-  match findings.outcome(evidence) {
+  match findings.outcome(evidence, evidence.all_pictures()) {
     :consistent(tally) => print_report(0, report.of_orders(evidence, tally))
     :contradictory(loops) => print_report(exit_contradiction, report.of_loops(evidence, loops))
   }

@@ -20,6 +20,15 @@ pub spec fn agree(size: Int, one: [Int], other: [Int]) -> Bool {
   }
 }
 
+// True if `order` has the chosen as `timeline` does. It numbers each by its place in `chosen`.
+pub spec fn agree_on(chosen: [Int], order: [Int], timeline: [Int]) -> Bool {
+  every a in 0..chosen.size {
+    every b in 0..chosen.size {
+      is_before(order, a, b) == is_before(timeline, chosen[a], chosen[b])
+    }
+  }
+}
+
 pub fn Precedence.new(size: Size) -> Precedence {
   claim result.size == size
   claim every a in 0..size {

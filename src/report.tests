@@ -2,7 +2,8 @@ import ./clue_file
 import ./loops
 
 fn report_of(evidence: Evidence) -> Text {
-  :consistent(tally) = findings.outcome(evidence) else panic("these clues agree")
+  :consistent(tally) =
+    findings.outcome(evidence, evidence.all_pictures()) else panic("these clues agree")
   of_orders(evidence, tally)
 }
 

@@ -1,67 +1,95 @@
-// The rules in NOTES.md, stated from the clues to the findings.
+// The rules in NOTES.md, stated from the clues to the findings, for any choice of pictures.
 part of findings
 
 // The orders that the counts are about.
-pub spec fn consistent_orders(evidence: Evidence) -> List<List<Int>> {
-  if evidence.constraints() is some(constraints) { constraints.allowed_orders() } else { [] }
+pub spec fn consistent_orders(evidence: Evidence, chosen: Chosen) -> List<List<Int>> {
+  require evidence.has_all(chosen)
+
+  if evidence.constraints(chosen) is some(constraints) { constraints.allowed_orders() } else { [] }
 }
 
-pub proof fn each_consistent_order_counts_once(evidence: Evidence, order: List<Int>) {
-  claim consistent_orders(evidence).count_of(order) == Int(evidence.allows(order))
-  claim consistent_orders(evidence).has(order) == evidence.allows(order)
+pub proof fn each_consistent_order_counts_once(
+  evidence: Evidence,
+  chosen: Chosen,
+  order: List<Int>,
+) {
+  require evidence.has_all(chosen)
+  claim consistent_orders(evidence, chosen).count_of(order) == Int(evidence.allows(chosen, order))
+  claim consistent_orders(evidence, chosen).has(order) == evidence.allows(chosen, order)
 
   // The clues mean the constraints, whose orders are each listed once.
-  constraints_mean_the_clues(evidence, order)
-  if evidence.constraints() is some(constraints) {
+  constraints_mean_the_clues(evidence, chosen, order)
+  if evidence.constraints(chosen) is some(constraints) {
     orders.each_allowed_order_is_listed_once(constraints, order)
   }
 }
 
-pub proof fn the_sides_of_a_pair_sum_to_the_total(evidence: Evidence, a: Picture, b: Picture) {
-  require a != b, a < evidence.pictures.size, b < evidence.pictures.size
-  claim if outcome(evidence) returns found {
+pub proof fn the_sides_of_a_pair_sum_to_the_total(
+  evidence: Evidence,
+  chosen: Chosen,
+  a: Picture,
+  b: Picture,
+) {
+  require evidence.has_all(chosen), a != b, a < chosen.size, b < chosen.size
+  claim if outcome(evidence, chosen) returns found {
     if found is :consistent(tally) { tally.before[a][b] + tally.before[b][a] == tally.total }
   }
 
-  spec all = consistent_orders(evidence)
+  spec all = consistent_orders(evidence, chosen)
   prove every order in all { is_before(order, a, b) != is_before(order, b, a) } by {
-    each_consistent_order_counts_once(evidence, order)
+    each_consistent_order_counts_once(evidence, chosen, order)
     orders.one_is_before_the_other(order, a, b)
   }
 }
 
-pub proof fn definitely_means_in_every_order(evidence: Evidence, a: Picture, b: Picture) {
-  require a < evidence.pictures.size, b < evidence.pictures.size
-  claim if outcome(evidence) returns found {
+pub proof fn definitely_means_in_every_order(
+  evidence: Evidence,
+  chosen: Chosen,
+  a: Picture,
+  b: Picture,
+) {
+  require evidence.has_all(chosen), a < chosen.size, b < chosen.size
+  claim if outcome(evidence, chosen) returns found {
     if found is :consistent(tally) {
       is_definitely_earlier(tally, a, b)
-        == every order in consistent_orders(evidence) { is_before(order, a, b) }
+        == every order in consistent_orders(evidence, chosen) { is_before(order, a, b) }
     }
   }
 }
 
-pub proof fn possible_means_in_some_order(evidence: Evidence, picture: Picture, position: Int) {
-  require picture < evidence.pictures.size, 0 <= position < evidence.pictures.size
-  claim if outcome(evidence) returns found {
+pub proof fn possible_means_in_some_order(
+  evidence: Evidence,
+  chosen: Chosen,
+  picture: Picture,
+  position: Int,
+) {
+  require evidence.has_all(chosen), picture < chosen.size, 0 <= position < chosen.size
+  claim if outcome(evidence, chosen) returns found {
     if found is :consistent(tally) {
       possible_positions(tally, picture).has(position)
-        == any order in consistent_orders(evidence) { order.get(position) == some(picture) }
+        == any order in consistent_orders(evidence, chosen) { order.get(position) == some(picture) }
     }
   }
 }
 
 // The harm to avoid: if the clues are all true, then nothing that's found goes against the order in
 // which the pictures were really taken, whatever that was.
-pub proof fn true_clues_never_mislead(evidence: Evidence, truth: List<Int>, i: Int, j: Int) {
-  require evidence.allows(truth), 0 <= i <= j < evidence.pictures.size
-  claim if outcome(evidence) returns found {
+pub proof fn true_clues_never_mislead(
+  evidence: Evidence,
+  chosen: Chosen,
+  truth: List<Int>,
+  i: Int,
+  j: Int,
+) {
+  require evidence.has_all(chosen), evidence.allows(chosen, truth), 0 <= i <= j < chosen.size
+  claim if outcome(evidence, chosen) returns found {
     found is :consistent(tally)
       and possible_positions(tally, truth[i]).has(i)
       and not is_definitely_earlier(tally, truth[j], truth[i])
   }
 
-  each_consistent_order_counts_once(evidence, truth)
-  if evidence.constraints() is some(constraints) { orders.allowed_sizes(constraints) }
+  each_consistent_order_counts_once(evidence, chosen, truth)
+  if evidence.constraints(chosen) is some(constraints) { orders.allowed_sizes(constraints) }
   orders.never_before_an_earlier_one(truth, i, j)
 }
 
@@ -80,9 +108,14 @@ pub proof fn each_loop_has_a_wrong_step(found: Loop, truth: List<Int>) {
 }
 
 // A loop's own lines are the whole contradiction: no order fits any clues that include them.
-pub proof fn the_quoted_clues_allow_no_order(found: Loop, quoted: Evidence, order: List<Int>) {
+pub proof fn the_quoted_clues_allow_no_order(
+  found: Loop,
+  quoted: Evidence,
+  chosen: Chosen,
+  order: List<Int>,
+) {
   require every link in found.links { quoted.supports(link) }
-  claim not quoted.allows(order)
+  claim not quoted.allows(chosen, order)
 
   prove every timeline: Timeline { not quoted.allows_timeline(timeline.order) } by {
     if orders.has_no_repeats(timeline.order) { each_loop_has_a_wrong_step(found, timeline.order) }
