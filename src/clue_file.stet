@@ -162,7 +162,7 @@ fn with_any_hint(problem: Problem, text: Str) -> Problem {
 data Line { statement: Statement, source: Source }
 
 // Two names match if their keys do. The kinds of space look alike, so they count as one.
-fn name_key(name: Str) -> Text { unicode.name_key(unicode.words(name).join(" ")) }
+pub fn name_key(name: Str) -> Text { unicode.name_key(unicode.words(name).join(" ")) }
 
 spec fn is_called(labels: [Label], subject: Int, name: Str) -> Bool {
   0 <= subject < labels.size and name_key(labels[subject].name) == name_key(name)
