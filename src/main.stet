@@ -1,10 +1,11 @@
-// photo-order [--dates] [FILE]
+// photo-order [--dates] [--only NAME]... [FILE]
 //
 // Reads the clues about some undated photographs, and reports on the orders that respect them, or
 // on the dates that they allow.
 import cli
 import io
 import system
+import ./choice
 import ./clue_file
 import ./findings
 import ./ranges
@@ -24,12 +25,14 @@ import ./report
 //   fair after opening
 //
 // An event happened at one moment. Clues name it as they do a picture, but it gets no position.
+// Nor does a picture that --only leaves out, though the clues about it still count.
 data Options {
   file: cli.File?,
   dates: Bool,  // print each picture's dates and the lines behind them, in place of the report
+  only: List<cli.AnyText>,  // report on just the pictures that are named this way
 }
 
-Options is cli.Cli { file as "FILE" }
+Options is cli.Cli { file as "FILE", only as "--only NAME" }
 
 const exit_contradiction: u8 = 1
 const exit_bad_input: u8 = 2
@@ -65,13 +68,21 @@ fn main() -> u8 {
     return complain(exit_bad_input, "there are no pictures: list each one as 'picture NAME'")
   }
 
-  // The dates need no counts. A contradiction goes on to be shown as usual, and needs none either.
-  if options.dates and not evidence.is_contradictory() {
-    return print_report(0, report.of_dates(evidence, ranges.find(evidence)))
+  wanted = choice.find(evidence, options.only.map(name => name.text())) catch unknown {
+    for name in unknown.list {
+      _ = complain(exit_bad_input, "--only: there's no picture called '{name}'")
+    }
+
+    return exit_bad_input
   }
 
-  match findings.outcome(evidence, evidence.all_pictures()) {
-    :consistent(tally) => print_report(0, report.of_orders(evidence, tally))
+  // The dates need no counts. A contradiction goes on to be shown as usual, and needs none either.
+  if options.dates and not evidence.is_contradictory() {
+    return print_report(0, report.of_dates(evidence, wanted.pictures, ranges.find(evidence)))
+  }
+
+  match findings.outcome(evidence, wanted.pictures) {
+    :consistent(tally) => print_report(0, report.of_orders(evidence, wanted, tally))
     :contradictory(loops) => print_report(exit_contradiction, report.of_loops(evidence, loops))
   }
 }

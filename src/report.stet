@@ -1,21 +1,20 @@
 // Lays out what was found, for a terminal or a printout.
 import printf
 import unicode
-import ./evidence { Evidence, Link, Source, Subject }
+import ./choice { Choice }
+import ./evidence { Chosen, Evidence, Label, Link, Source }
 import ./figures { share, with_commas }
 import ./findings { Question }
 import ./loops { Loop }
-import ./orders { Count, Picture, Tally }
+import ./orders { Count, Tally }
 import ./ranges { Bound, Range }
 
 // A clue file may have been passed around, so its text isn't allowed to control the terminal.
 fn printable(text: Str) -> Text { printf.replace_control_chars(text.replace("\t", " ")) }
 
-fn name(evidence: Evidence, subject: Subject) -> Text { printable(evidence.label(subject).name) }
+fn name(label: Label) -> Text { printable(label.name) }
 
-fn description(evidence: Evidence, picture: Picture) -> Text {
-  printable(evidence.pictures[picture].description)
-}
+fn description(label: Label) -> Text { printable(label.description) }
 
 fn indented_table(rows: [List<Text>], alignments: [unicode.Align]) -> Text {
   unicode.format_table(rows, alignments).lines().map(line => "  {line.trim_end()}\n").join("")
@@ -25,7 +24,8 @@ fn order_count(count: Count) -> Text {
   if count == 1 { "1 order" } else { "{with_commas(count)} orders" }
 }
 
-fn summary(evidence: Evidence, tally: Tally) -> Text {
+fn summary(evidence: Evidence, choice: Choice, tally: Tally) -> Text {
+  chosen = if choice.is_by_name { "{choice.pictures.size} of " } else { "" }
   pictures = evidence.pictures.size.with_noun("picture")
   events = if evidence.events.is_empty() {
     ""
@@ -34,7 +34,7 @@ fn summary(evidence: Evidence, tally: Tally) -> Text {
   }
 
   clues = (evidence.sequences.size + evidence.datings.size).with_noun("clue")
-  "{pictures}{events}, {clues}, {order_count(tally.total)} possible.\n"
+  "{chosen}{pictures}{events}, {clues}, {order_count(tally.total)} possible.\n"
 }
 
 // A picture's positions have no gaps, since it can move one step at a time between its extremes.
@@ -45,7 +45,7 @@ fn span(positions: [Int]) -> (Int, Int) {
   (positions[0], positions[positions.size - 1])
 }
 
-fn position_table(evidence: Evidence, tally: Tally) -> Text {
+fn position_table(labels: [Label], tally: Tally) -> Text {
   pictures = List.filled_by(tally.size, picture => {
     (picture, findings.possible_positions(tally, picture))
   })
@@ -56,13 +56,13 @@ fn position_table(evidence: Evidence, tally: Tally) -> Text {
       (first, last) = span(positions)
       range = if first == last { "{first + 1}" } else { "{first + 1} to {last + 1}" }
       strip = List.filled_by(tally.size, at => if positions.has(at) { "#" } else { "." }).join("")
-      [name(evidence, picture), range, strip, description(evidence, picture)]
+      [name(labels[picture]), range, strip, description(labels[picture])]
     })
 
   "Possible positions, where 1 is the earliest\n" + indented_table(rows, [])
 }
 
-fn verdict(evidence: Evidence, tally: Tally, pair: Question) -> Text {
+fn verdict(labels: [Label], tally: Tally, pair: Question) -> Text {
   // A single order on the other side, out of however many, keeps a pair open.
   claim if tally.total > 0 {
     (result == "open")
@@ -74,30 +74,30 @@ fn verdict(evidence: Evidence, tally: Tally, pair: Question) -> Text {
   claim if result != "open" {
     any (earlier, later) in [(pair.a, pair.b), (pair.b, pair.a)] {
       tally.before[earlier][later] == tally.total
-        and result == "{name(evidence, earlier)} is definitely earlier"
+        and result == "{name(labels[earlier])} is definitely earlier"
     }
   }
 
   for (earlier, later) in [(pair.a, pair.b), (pair.b, pair.a)] {
     if findings.is_definitely_earlier(tally, earlier, later) {
-      return "{name(evidence, earlier)} is definitely earlier"
+      return "{name(labels[earlier])} is definitely earlier"
     }
   }
 
   "open"
 }
 
-fn pair_table(evidence: Evidence, tally: Tally) -> Text {
+fn pair_table(labels: [Label], tally: Tally) -> Text {
   var rows: List<List<Text>> = [["A", "B", "A earlier", "share", "B earlier", "share", "verdict"]]
   for pair in findings.questions(tally) {
     rows.push([
-      name(evidence, pair.a),
-      name(evidence, pair.b),
+      name(labels[pair.a]),
+      name(labels[pair.b]),
       with_commas(pair.if_yes),
       share(pair.if_yes, tally.total),
       with_commas(pair.if_no),
       share(pair.if_no, tally.total),
-      verdict(evidence, tally, pair),
+      verdict(labels, tally, pair),
     ])
   }
 
@@ -105,7 +105,7 @@ fn pair_table(evidence: Evidence, tally: Tally) -> Text {
     + indented_table(rows, [:left, :left, :right, :right, :right, :right])
 }
 
-fn advice(evidence: Evidence, tally: Tally) -> Text {
+fn advice(labels: [Label], tally: Tally) -> Text {
   // The last line counts the best pairs besides the one that's asked about, if there are any.
   claim if findings.best_questions(tally) returns all_best {
     if all_best.size == 1 { result.ends_with(").\n") }
@@ -119,7 +119,7 @@ fn advice(evidence: Evidence, tally: Tally) -> Text {
 
   questions = findings.best_questions(tally)
   best = questions.first() else return "Nothing is left to research: the clues settle the order.\n"
-  var text = "Research next: was {name(evidence, best.a)} taken before {name(evidence, best.b)}?\n"
+  var text = "Research next: was {name(labels[best.a])} taken before {name(labels[best.b])}?\n"
   for (answer, left) in [("Yes", best.if_yes), ("No", best.if_no)] {
     text += "  {answer} would leave {order_count(left)} ({share(left, tally.total)}).\n"
   }
@@ -133,19 +133,20 @@ fn advice(evidence: Evidence, tally: Tally) -> Text {
 }
 
 // The advice goes last, where it's still on the screen after a long table.
-pub fn of_orders(evidence: Evidence, tally: Tally) -> Text {
-  require tally.total > 0
+pub fn of_orders(evidence: Evidence, choice: Choice, tally: Tally) -> Text {
+  require tally.total > 0, tally.size == choice.pictures.size
 
-  var sections: List<Text> = [summary(evidence, tally), position_table(evidence, tally)]
-  if tally.size > 1 { sections.push(pair_table(evidence, tally)) }
-  sections.push(advice(evidence, tally))
+  labels = choice.pictures.map(picture => copy evidence.pictures[picture])
+  var sections: List<Text> = [summary(evidence, choice, tally), position_table(labels, tally)]
+  if tally.size > 1 { sections.push(pair_table(labels, tally)) }
+  sections.push(advice(labels, tally))
   sections.join("\n")
 }
 
 fn quote(source: Source) -> Text { "    line {source.line_number}: {printable(source.text)}\n" }
 
 fn explain_link(evidence: Evidence, link: Link) -> Text {
-  step = "  {name(evidence, link.earlier)} is before {name(evidence, link.later)}"
+  step = "  {name(evidence.label(link.earlier))} is before {name(evidence.label(link.later))}"
   match link.reason {
     :stated(source) => "{step}\n{quote(source)}"
     :dated(earlier, later) => {
@@ -156,8 +157,8 @@ fn explain_link(evidence: Evidence, link: Link) -> Text {
 }
 
 fn explain_loop(evidence: Evidence, found: Loop) -> Text {
-  start = name(evidence, found.links[0].earlier)
-  stops = found.links.map(link => " -> {name(evidence, link.later)}").join("")
+  start = name(evidence.label(found.links[0].earlier))
+  stops = found.links.map(link => " -> {name(evidence.label(link.later))}").join("")
   "Loop: {start}{stops}\n" + found.links.map(link => explain_link(evidence, link)).join("")
 }
 
@@ -172,14 +173,14 @@ fn explain_bound(heading: Str, bound: Bound?) -> Text {
   "  {heading}, because\n" + lines.map(source => quote(source)).join("")
 }
 
-fn explain_range(evidence: Evidence, picture: Picture, range: Range) -> Text {
+fn explain_range(picture: Label, range: Range) -> Text {
   dates = if range.period().written() is some(written) { "dated {written}" } else { "is undated" }
-  note = description(evidence, picture)
-  "{name(evidence, picture)} {dates}{if note.is_empty() { "" } else { ": {note}" }}\n"
+  note = description(picture)
+  "{name(picture)} {dates}{if note.is_empty() { "" } else { ": {note}" }}\n"
     + explain_bound("no earlier", range.first)
     + explain_bound("no later", range.last)
 }
 
-pub fn of_dates(evidence: Evidence, found: [Range]) -> Text {
-  List.filled_by(found.size, picture => explain_range(evidence, picture, found[picture])).join("\n")
+pub fn of_dates(evidence: Evidence, chosen: Chosen, found: [Range]) -> Text {
+  chosen.map(picture => explain_range(evidence.pictures[picture], found[picture])).join("\n")
 }

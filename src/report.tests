@@ -4,7 +4,7 @@ import ./loops
 fn report_of(evidence: Evidence) -> Text {
   :consistent(tally) =
     findings.outcome(evidence, evidence.all_pictures()) else panic("these clues agree")
-  of_orders(evidence, tally)
+  of_orders(evidence, Choice { pictures: evidence.all_pictures(), is_by_name: false }, tally)
 }
 
 fn report_on(file: Str) -> Text { report_of(clue_file.parse(file)) }
@@ -129,5 +129,5 @@ test "a loop's text can't control the terminal" {
 
 test "the dates and their reasons can't control the terminal" {
   evidence = with_escape_in_name("picture a: \u{1b}[1m\na dated 1900: \u{1b}[2J")
-  expect not of_dates(evidence, ranges.find(evidence)).has('\u{1b}')
+  expect not of_dates(evidence, [0], ranges.find(evidence)).has('\u{1b}')
 }
