@@ -759,11 +759,14 @@ fn expect_dates(result: CommandResult, without: CommandResult, pictures: Size) {
     == List.filled_by(pictures, i => "p{i}")
 }
 
+fn printed_lines(result: CommandResult) -> List<Text> {
+  result.stdout.lines().map(line => line.words().list().join(" "))
+}
+
 // Runs the command on these clues, and compares what it prints with the model.
 fn expect_report(size: Size, events: Size, clues: [Clue]) {
-  orders = model.without_events(orders_that_fit(size, clues), size - events)
+  orders = orders_that_fit(size, clues)
   result = run_command("", input: file_of(size, events, clues))
-  printed = result.stdout.lines().map(line => line.words().list().join(" "))
   expect result.stderr == ""
   expect_dates(run_command("--dates", input: file_of(size, events, clues)), result, size - events)
   expect result.exit_code == if orders.is_empty() { 1 } else { 0 }
@@ -771,7 +774,8 @@ fn expect_report(size: Size, events: Size, clues: [Clue]) {
   if orders.is_empty() {
     expect_loops(result.stdout, size, clues)
   } else {
-    expect printed == model_report.lines(size - events, events, clues.size, orders)
+    expect printed_lines(result)
+      == model_report.lines(size - events, [], events, clues.size, orders)
   }
 }
 
@@ -801,8 +805,7 @@ test "what's printed matches the model" (
 type UpToSix = Int where 1 <= it <= 6
 type Draws = List<(u8, u8, Few)> where it.size <= 8
 
-test "true clues about one to six pictures and events match the model" (size: UpToSix, draws: Draws)
-    with scenarios {
+fn true_clues(size: UpToSix, draws: Draws) -> List<Clue> {
   // The pictures were really taken in this order, one a year.
   truth = [4, 1, 5, 0, 3, 2].filter(picture => picture < size)
   var clues = List<Clue>()
@@ -815,7 +818,57 @@ test "true clues about one to six pictures and events match the model" (size: Up
     })
   }
 
-  with_tool(() => expect_model(size, clues))
+  clues
+}
+
+test "true clues about one to six pictures and events match the model" (size: UpToSix, draws: Draws)
+    with scenarios {
+  with_tool(() => expect_model(size, true_clues(size, draws)))
+}
+
+// Runs the command with --only for each of these pictures. The report is the model's, the blocks of
+// dates are just as they are for the whole box, and so are any loops.
+fn expect_choice(size: Size, events: Size, clues: [Clue], only: [Int]) {
+  input = file_of(size, events, clues)
+  options = only.map(picture => "--only p{picture}").join(" ")
+  result = run_command(options, input: input)
+  dates = run_command("--dates {options}", input: input)
+  whole_box = run_command("--dates", input: input)
+  timelines = orders_that_fit(size, clues)
+  if timelines.is_empty() {
+    expect whole_box.exit_code == 1 and result == whole_box and dates == whole_box
+    return
+  }
+
+  expect result.exit_code == 0 and dates.exit_code == 0
+  expect printed_lines(result)
+    == model_report.lines(size - events, only, events, clues.size, timelines)
+  blocks = whole_box.stdout.trim_end().split_text("\n\n").list()
+  chosen_blocks = blocks.filter(block => only.any(picture => block.starts_with("p{picture} ")))
+  expect dates.stdout == chosen_blocks.join("\n\n") + "\n"
+}
+
+// They may come in any order, and more than once.
+type Picks = List<u8> where 1 <= it.size <= 6
+
+test "a report on chosen pictures matches the model" (draws: Draws, picks: Picks) with scenarios {
+  with_tool(() => {
+    for events in 0..3 {
+      expect_choice(6, events, true_clues(6, draws), picks.map(pick => Int(pick) % (6 - events)))
+    }
+  })
+}
+
+test "every choice matches the model, for clues that may contradict" (
+  stated: List<(Few, Few)>,
+  dated: List<(Few, Few)>,
+) with scenarios {
+  // More clues than these nearly always contradict each other.
+  clues = stated.first_items(2).map(((a, b)) => Clue.before(a, b))
+    + dated.first_items(2).map(((subject, year)) => Clue.dated(subject, year, year))
+  with_tool(() => {
+    for only in model.all_choices(3)[1..] { expect_choice(4, 1, clues, only) }
+  })
 }
 
 type ManyClues = List<(Few, Few, Few)> where 4 <= it.size <= 16

@@ -15,12 +15,12 @@ fn share(part: Int, total: Int) -> Text {
   "{tenths / 10}.{tenths % 10}%"
 }
 
-fn position_rows(size: Size, orders: [List<Int>]) -> List<Text> {
-  rows = List.filled_by(size, picture => {
+fn position_rows(shown: [Int], orders: [List<Int>]) -> List<Text> {
+  rows = shown.map(picture => {
     positions = orders.map(order => model.position(order, picture) + 1).sorted()
     (first, last) = (positions[0], positions[positions.size - 1])
     range = if first == last { "{first}" } else { "{first} to {last}" }
-    strip = List.filled_by(size, at => if positions.has(at + 1) { "#" } else { "." }).join("")
+    strip = List.filled_by(shown.size, at => if positions.has(at + 1) { "#" } else { "." }).join("")
     (first, last, "p{picture} {range} {strip}")
   })
 
@@ -29,10 +29,10 @@ fn position_rows(size: Size, orders: [List<Int>]) -> List<Text> {
 
 data Split { a: Int, b: Int, a_first: Int, b_first: Int }
 
-fn splits(size: Size, orders: [List<Int>]) -> List<Split> {
+fn splits(shown: [Int], orders: [List<Int>]) -> List<Split> {
   var all = List<Split>()
-  for a in 0..size {
-    for b in a + 1..size {
+  for at, a in shown {
+    for b in shown[at + 1..] {
       a_first = orders.count(order => model.is_before(order, a, b))
       b_first = orders.count(order => model.is_before(order, b, a))
       all.push(Split { a, b, a_first, b_first })
@@ -75,19 +75,29 @@ fn advice(pairs: [Split], total: Int) -> List<Text> {
   lines
 }
 
-// The report's lines, with one space between words.
-pub fn lines(size: Size, events: Int, clues: Int, orders: [List<Int>]) -> List<Text> {
+// The report's lines, with one space between words. `only` has the pictures that are named on the
+// command line, and a timeline has all of the pictures and the events.
+pub fn lines(
+  size: Size,
+  only: [Int],
+  events: Int,
+  clues: Int,
+  timelines: [List<Int>],
+) -> List<Text> {
+  shown = List.filled_by(size, i => Int(i)).filter(i => only.is_empty() or only.has(i))
+  orders = Set.of(timelines.map(timeline => timeline.filter(each => shown.has(each)))).keys()
   total = orders.size
-  pairs = splits(size, orders)
+  pairs = splits(shown, orders)
+  chosen = if only.is_empty() { "" } else { "{shown.size} of " }
   listed = counted(size, "picture") + if events > 0 { ", {counted(events, "event")}" } else { "" }
   var all: List<Text> = [
-    "{listed}, {counted(clues, "clue")}, {counted(total, "order")} possible.",
+    "{chosen}{listed}, {counted(clues, "clue")}, {counted(total, "order")} possible.",
     "",
     "Possible positions, where 1 is the earliest",
   ]
 
-  all += position_rows(size, orders)
-  if size > 1 {
+  all += position_rows(shown, orders)
+  if shown.size > 1 {
     all += ["", "Orders on each side of each pair", "A B A earlier share B earlier share verdict"]
     all += pairs.map(pair => pair_row(pair, total))
   }

@@ -61,10 +61,22 @@ expect_lines 24 '^    line 110825: e1 dated 1900 to 2000$'
 expect_lines 24 '^    line 247: e1 before e2$'
 expect_lines $((24 * 100 + 24 * 23 / 2)) ' before '
 
+# The 122 that aren't chosen are more than a file may have as events.
+"$PROGRAM" --only p24 --only p1 chain > out
+expect_lines 1 '^2 of 24 pictures, 100 events, 160,000 clues, 1 order possible'
+expect_lines 1 ' p1 is definitely earlier$'
+"$PROGRAM" --dates --only p24 chain > out
+expect_lines 1 '^p[0-9]+ dated 1900 or later$'
+expect_lines $((100 + 23)) ' before '
+
 # Counting these orders takes about 10 s of the processor's time, so --dates mustn't wait for that.
+# Nor must a report on six of them.
 pictures 24 > box
 (ulimit -t 2; "$PROGRAM" --dates box > out)
 expect_lines 24 ' is undated$'
+(ulimit -t 2; "$PROGRAM" $(seq 4 4 24 | sed 's/^/--only p/') box > out)
+expect_lines 1 '^6 of 24 pictures, 0 clues, 720 orders possible'
+expect_lines 15 ' 360 +50.0% +360 +50.0% +open'
 printf 'event fire\nfire before fire\n' >> box
 code=0
 (ulimit -t 2; "$PROGRAM" --dates box > out) || code=$?
