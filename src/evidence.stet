@@ -207,6 +207,21 @@ fn Evidence.precedence(self) -> Precedence {
   precedence
 }
 
+proof fn precedence_means_the_clues(evidence: Evidence, precedence: Precedence, chosen: [Int]) {
+  require precedence.size == evidence.subject_count()
+  require every a in 0..precedence.size {
+    every b in 0..precedence.size { precedence.demands(a, b) == evidence.demands(a, b) }
+  }
+
+  claim every timeline: Timeline {
+    evidence.allows_timeline(timeline.order) == precedence.allows(timeline.order)
+  }
+
+  claim every given: Timeline {
+    evidence.allows(chosen, given.order) == precedence.allows_among(chosen, given.order)
+  }
+}
+
 fn as_constraints(among_pictures: Precedence) -> Constraints {
   require among_pictures.size <= max_pictures
   claim result.size == among_pictures.size
@@ -246,8 +261,9 @@ pub fn Evidence.constraints(self, chosen: Chosen) -> Constraints? {
     any given: Timeline { found.allows(given.order) }
   }
 
-  among_pictures = try @precedence().among(chosen)
-  if among_pictures.has_loop() { return none }
+  precedence = @precedence()
+  proof precedence_means_the_clues(self, precedence, chosen)
+  among_pictures = try precedence.among(chosen)
   constraints = as_constraints(among_pictures)
   prove every given: Timeline {
     constraints.allows(given.order) == among_pictures.allows(given.order)

@@ -2,7 +2,7 @@
 // demands, and keeps all that they implied.
 //
 // Pictures and events are just numbers here.
-part proofs/fitting
+part proofs/fitting, proofs/renumbering
 
 import ./orders { has_no_repeats, is_before, is_order }
 
@@ -130,19 +130,56 @@ pub fn Precedence.among_first(self, size: Size) -> Precedence? {
 
 // The same demands, with each numbered by its place in `numbers`.
 fn Precedence.renumbered(self, numbers: [Int]) -> Precedence {
-  is_earlier = numbers.map(a => numbers.map(b => @demands(a, b)))
+  claim result.is_renumbered_from(self, numbers)
+
+  is_earlier = List.filled_by(numbers.size, a => {
+    List.filled_by(numbers.size, b => @demands(numbers[a], numbers[b]))
+  })
+
   Precedence { size: numbers.size, is_earlier }
 }
 
 // The chosen, and then all the others below `size`.
 fn chosen_first(size: Size, chosen: [Int]) -> List<Int> {
+  proved require are_distinct(size, chosen)
+  claim are_distinct(size, result) and every number in 0..size { result.has(number) }
+  claim result.size >= chosen.size and every at, number in chosen { result[at] == number }
+
   chosen + List.filled_by(size, number => Int(number)).filter(number => not chosen.has(number))
 }
 
+// True if `order` has each of the chosen once, and all the others can be fitted into it.
+pub spec fn Precedence.allows_among(self, chosen: [Int], order: [Int]) -> Bool {
+  is_order(chosen.size, order) and any timeline: Timeline {
+    @allows(timeline.order) and agree_on(chosen, order, timeline.order)
+  }
+}
+
 // What's demanded of the chosen, for the others to fit among them. In the result, each is numbered
-// by its place in `chosen`. It's none if the others form a loop by themselves.
+// by its place in `chosen`. It's none if there's a loop anywhere.
 pub fn Precedence.among(self, chosen: [Int]) -> Precedence? {
-  @renumbered(chosen_first(@size, chosen)).among_first(chosen.size)
+  proved require are_distinct(@size, chosen)
+  claim if result is some(left) { left.size == chosen.size }
+
+  // No order is lost, and none is gained.
+  claim every given: Timeline {
+    @allows_among(chosen, given.order) == (result is some(left) and left.allows(given.order))
+  }
+
+  claim if result is some(left) {
+    any given: Timeline { left.allows(given.order) }
+  } else {
+    every timeline: Timeline { not @allows(timeline.order) }
+  }
+
+  numbers = chosen_first(@size, chosen)
+  renumbered = @renumbered(numbers)
+  proof renumbering_loses_no_order(self, renumbered, numbers)
+  proof renumbering_gains_no_order(self, renumbered, numbers)
+  proof renumbering_keeps_the_chosen(self, renumbered, numbers, chosen)
+  left = try renumbered.among_first(chosen.size)
+  if left.has_loop() { return none }
+  left
 }
 
 // Whichever member of a loop is taken out last is by then before itself.

@@ -63,6 +63,8 @@ fn position_table(labels: [Label], tally: Tally) -> Text {
 }
 
 fn verdict(labels: [Label], tally: Tally, pair: Question) -> Text {
+  require max(pair.a, pair.b) < labels.size
+
   // A single order on the other side, out of however many, keeps a pair open.
   claim if tally.total > 0 {
     (result == "open")

@@ -3,9 +3,11 @@ part of findings
 
 // The orders that the counts are about.
 pub spec fn consistent_orders(evidence: Evidence, chosen: Chosen) -> List<List<Int>> {
-  require evidence.has_all(chosen)
-
-  if evidence.constraints(chosen) is some(constraints) { constraints.allowed_orders() } else { [] }
+  if evidence.has_all(chosen) and evidence.constraints(chosen) is some(constraints) {
+    constraints.allowed_orders()
+  } else {
+    []
+  }
 }
 
 pub proof fn each_consistent_order_counts_once(

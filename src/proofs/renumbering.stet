@@ -1,0 +1,158 @@
+// Proves that numbering the chosen first neither loses nor gains an order.
+part of precedence
+
+// True if none of the numbers comes twice, and all are below `size`.
+pub spec fn are_distinct(size: Int, numbers: [Int]) -> Bool {
+  (every number in numbers { 0 <= number < size }) and every j in 0..numbers.size {
+    every i in 0..j { numbers[i] != numbers[j] }
+  }
+}
+
+// True if looking a number up in `to`, and then in `back`, gives that number again.
+spec fn undoes(back: [Int], to: [Int]) -> Bool {
+  every a in 0..to.size { 0 <= to[a] < back.size and back[to[a]] == a }
+}
+
+// The place in `numbers` of each of those below `size`.
+spec fn places(size: Int, numbers: [Int]) -> [Int] {
+  range_list(0, size).map(number => numbers.find(number) else -1)
+}
+
+proof fn places_undo(size: Size, numbers: [Int]) {
+  require are_distinct(size, numbers), every number in 0..size { numbers.has(number) }
+  claim places(size, numbers).size == size
+  claim undoes(places(size, numbers), numbers) and undoes(numbers, places(size, numbers))
+}
+
+// The same order, with each number looked up in `to`.
+spec fn translated(order: [Int], to: [Int]) -> [Int] {
+  decreases order.size
+
+  if order.size == 0 { return [] }
+  [to.get(order[0]) else -1] + translated(order[1..], to)
+}
+
+proof fn translated_has(order: [Int], to: [Int], back: [Int], x: Int) {
+  require undoes(back, to), every a in order { 0 <= a < to.size }
+  decreases order.size
+  claim translated(order, to).has(x)
+    == (0 <= x < back.size and order.has(back[x]) and to[back[x]] == x)
+
+  if order.size > 0 { translated_has(order[1..], to, back, x) }
+}
+
+proof fn translated_has_no_repeats(order: [Int], to: [Int], back: [Int]) {
+  require undoes(back, to), has_no_repeats(order), every a in order { 0 <= a < to.size }
+  decreases order.size
+  claim has_no_repeats(translated(order, to))
+
+  if order.size > 0 {
+    translated_has_no_repeats(order[1..], to, back)
+    translated_has(order[1..], to, back, to[order[0]])
+  }
+}
+
+proof fn translated_moves_nothing(order: [Int], to: [Int], back: [Int], a: Int, b: Int) {
+  require undoes(back, to), 0 <= a < to.size, 0 <= b < to.size
+  require every each in order { 0 <= each < to.size }
+  decreases order.size
+  claim is_before(translated(order, to), to[a], to[b]) == is_before(order, a, b)
+
+  if order.size > 0 {
+    translated_moves_nothing(order[1..], to, back, a, b)
+    translated_has(order[1..], to, back, to[b])
+  }
+}
+
+// True if these are the demands of `whole`, with each numbered by its place in `numbers`.
+spec fn Precedence.is_renumbered_from(self, whole: Precedence, numbers: [Int]) -> Bool {
+  @size == numbers.size and every a in 0..@size {
+    every b in 0..@size { @demands(a, b) == whole.demands(numbers[a], numbers[b]) }
+  }
+}
+
+proof fn translated_is_allowed(
+  one: Precedence,
+  other: Precedence,
+  to: [Int],
+  back: [Int],
+  order: [Int],
+) {
+  spec moved = translated(order, to)
+
+  require undoes(back, to), undoes(to, back), back.size == other.size
+  require one.is_renumbered_from(other, to), one.allows(order)
+
+  claim other.allows(moved) and agree_on(to, order, moved)
+
+  translated_has_no_repeats(order, to, back)
+  prove every x in moved { 0 <= x < other.size } by { translated_has(order, to, back, x) }
+  prove every x in 0..other.size { moved.has(x) } by { translated_has(order, to, back, x) }
+  prove every a in 0..to.size {
+    every b in 0..to.size { is_before(order, a, b) == is_before(moved, to[a], to[b]) }
+  } by {
+    translated_moves_nothing(order, to, back, a, b)
+  }
+
+  prove every x in 0..other.size {
+    every y in 0..other.size {
+      if other.demands(x, y) { is_before(moved, x, y) }
+    }
+  } by {
+    translated_moves_nothing(order, to, back, back[x], back[y])
+  }
+}
+
+proof fn renumbering_gains_no_order(whole: Precedence, renumbered: Precedence, numbers: [Int]) {
+  require are_distinct(whole.size, numbers), every number in 0..whole.size { numbers.has(number) }
+  require renumbered.is_renumbered_from(whole, numbers)
+  claim every given: Timeline {
+    if renumbered.allows(given.order) {
+      any timeline: Timeline {
+        whole.allows(timeline.order) and agree_on(numbers, given.order, timeline.order)
+      }
+    }
+  } by {
+    places_undo(whole.size, numbers)
+    translated_is_allowed(renumbered, whole, numbers, places(whole.size, numbers), given.order)
+    spec moved = Timeline { order: translated(given.order, numbers) }
+    prove whole.allows(moved.order) and agree_on(numbers, given.order, moved.order)
+  }
+}
+
+proof fn renumbering_loses_no_order(whole: Precedence, renumbered: Precedence, numbers: [Int]) {
+  require are_distinct(whole.size, numbers), every number in 0..whole.size { numbers.has(number) }
+  require renumbered.is_renumbered_from(whole, numbers)
+  claim every timeline: Timeline {
+    if whole.allows(timeline.order) {
+      any given: Timeline {
+        renumbered.allows(given.order) and agree_on(numbers, given.order, timeline.order)
+      }
+    }
+  } by {
+    spec back = places(whole.size, numbers)
+    places_undo(whole.size, numbers)
+    prove whole.is_renumbered_from(renumbered, back)
+    translated_is_allowed(whole, renumbered, back, numbers, timeline.order)
+    spec moved = Timeline { order: translated(timeline.order, back) }
+    prove renumbered.allows(moved.order) and agree_on(numbers, moved.order, timeline.order)
+  }
+}
+
+proof fn renumbering_keeps_the_chosen(
+  whole: Precedence,
+  renumbered: Precedence,
+  numbers: [Int],
+  chosen: [Int],
+) {
+  require are_distinct(whole.size, numbers), every number in 0..whole.size { numbers.has(number) }
+  require renumbered.is_renumbered_from(whole, numbers)
+  require numbers.size >= chosen.size, every at, number in chosen { numbers[at] == number }
+  claim every given: Timeline {
+    whole.allows_among(chosen, given.order)
+      == (is_order(chosen.size, given.order) and renumbered.can_complete(chosen.size, given.order))
+  }
+
+  renumbering_loses_no_order(whole, renumbered, numbers)
+  renumbering_gains_no_order(whole, renumbered, numbers)
+}
