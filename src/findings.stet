@@ -4,7 +4,7 @@ part proofs/promises
 import ./evidence { Chosen, Evidence, constraints_mean_the_clues }
 import ./loops { Loop }
 import ./orders { Count, Picture, Tally, is_before }
-import ./precedence { Timeline }
+import ./precedence { Timeline, agree_on }
 
 pub type Loops = List<Loop> where it.size > 0
 pub type Outcome = consistent(Tally) | contradictory(Loops)

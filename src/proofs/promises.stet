@@ -95,6 +95,44 @@ pub proof fn true_clues_never_mislead(
   orders.never_before_an_earlier_one(truth, i, j)
 }
 
+// The harm to avoid: a wall that's hung against the clues, because of what was left out. Whatever
+// is chosen, a picture is definitely earlier exactly when it's so in every timeline of the whole
+// box.
+pub proof fn choosing_changes_no_verdict(
+  evidence: Evidence,
+  chosen: Chosen,
+  a: Picture,
+  b: Picture,
+) {
+  require evidence.has_all(chosen), a < chosen.size, b < chosen.size
+  claim if outcome(evidence, chosen) returns found {
+    if found is :consistent(tally) {
+      is_definitely_earlier(tally, a, b) == every timeline: Timeline {
+        if evidence.allows_timeline(timeline.order) {
+          is_before(timeline.order, chosen[a], chosen[b])
+        }
+      }
+    }
+  }
+
+  if evidence.constraints(chosen) is none { return }
+  definitely_means_in_every_order(evidence, chosen, a, b)
+  prove every order in consistent_orders(evidence, chosen) { evidence.allows(chosen, order) } by {
+    each_consistent_order_counts_once(evidence, chosen, order)
+    prove consistent_orders(evidence, chosen).has(order)
+  }
+
+  prove every timeline: Timeline {
+    if evidence.allows_timeline(timeline.order) {
+      any order in consistent_orders(evidence, chosen) { agree_on(chosen, order, timeline.order) }
+    }
+  } by {
+    spec order = precedence.order_of(chosen, timeline.order)
+    precedence.order_of_agrees(evidence.subject_count(), chosen, timeline.order)
+    each_consistent_order_counts_once(evidence, chosen, order)
+  }
+}
+
 // The harm to avoid: sending a volunteer to look for a mistake among lines that are all right.
 // However the pictures were really taken, each loop has a step that goes against it.
 pub proof fn each_loop_has_a_wrong_step(found: Loop, truth: List<Int>) {

@@ -156,3 +156,61 @@ proof fn renumbering_keeps_the_chosen(
   renumbering_loses_no_order(whole, renumbered, numbers)
   renumbering_gains_no_order(whole, renumbered, numbers)
 }
+
+// The order that a timeline has the chosen in, with each numbered by its place in `chosen`.
+pub spec fn order_of(chosen: [Int], timeline: [Int]) -> List<Int> {
+  decreases timeline.size
+
+  if timeline.size == 0 { return [] }
+  rest = order_of(chosen, timeline[1..])
+  if chosen.find(timeline[0]) is some(place) { [Int(place)] + rest } else { rest }
+}
+
+proof fn order_of_has(size: Int, chosen: [Int], timeline: [Int], a: Int) {
+  require are_distinct(size, chosen)
+  decreases timeline.size
+  claim order_of(chosen, timeline).has(a) == (0 <= a < chosen.size and timeline.has(chosen[a]))
+
+  if timeline.size > 0 { order_of_has(size, chosen, timeline[1..], a) }
+}
+
+proof fn order_of_has_no_repeats(size: Int, chosen: [Int], timeline: [Int]) {
+  require are_distinct(size, chosen), has_no_repeats(timeline)
+  decreases timeline.size
+  claim has_no_repeats(order_of(chosen, timeline))
+
+  if timeline.size > 0 {
+    order_of_has_no_repeats(size, chosen, timeline[1..])
+    if chosen.find(timeline[0]) is some(place) { order_of_has(size, chosen, timeline[1..], place) }
+  }
+}
+
+proof fn order_of_moves_nothing(size: Int, chosen: [Int], timeline: [Int], a: Int, b: Int) {
+  require are_distinct(size, chosen), 0 <= a < chosen.size, 0 <= b < chosen.size
+  decreases timeline.size
+  claim is_before(order_of(chosen, timeline), a, b) == is_before(timeline, chosen[a], chosen[b])
+
+  if timeline.size > 0 {
+    order_of_moves_nothing(size, chosen, timeline[1..], a, b)
+    order_of_has(size, chosen, timeline[1..], b)
+  }
+}
+
+pub proof fn order_of_agrees(size: Int, chosen: [Int], timeline: [Int]) {
+  spec order = order_of(chosen, timeline)
+
+  require are_distinct(size, chosen), is_order(size, timeline)
+
+  claim is_order(chosen.size, order) and agree_on(chosen, order, timeline)
+
+  order_of_has_no_repeats(size, chosen, timeline)
+  prove every a in order { 0 <= a < chosen.size } by { order_of_has(size, chosen, timeline, a) }
+  prove every a in 0..chosen.size { order.has(a) } by { order_of_has(size, chosen, timeline, a) }
+  prove every a in 0..chosen.size {
+    every b in 0..chosen.size {
+      is_before(order, a, b) == is_before(timeline, chosen[a], chosen[b])
+    }
+  } by {
+    order_of_moves_nothing(size, chosen, timeline, a, b)
+  }
+}
