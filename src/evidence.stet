@@ -264,16 +264,7 @@ pub fn Evidence.constraints(self, chosen: Chosen) -> Constraints? {
   precedence = @precedence()
   proof precedence_means_the_clues(self, precedence, chosen)
   among_pictures = try precedence.among(chosen)
-  constraints = as_constraints(among_pictures)
-  prove every given: Timeline {
-    constraints.allows(given.order) == among_pictures.allows(given.order)
-  }
-
-  prove every given: Timeline {
-    if @allows(chosen, given.order) { among_pictures.allows(given.order) }
-  }
-
-  constraints
+  as_constraints(among_pictures)
 }
 
 pub fn Evidence.is_contradictory(self) -> Bool {

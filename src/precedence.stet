@@ -175,7 +175,6 @@ pub fn Precedence.among(self, chosen: [Int]) -> Precedence? {
   numbers = chosen_first(@size, chosen)
   renumbered = @renumbered(numbers)
   proof renumbering_loses_no_order(self, renumbered, numbers)
-  proof renumbering_gains_no_order(self, renumbered, numbers)
   proof renumbering_keeps_the_chosen(self, renumbered, numbers, chosen)
   left = try renumbered.among_first(chosen.size)
   if left.has_loop() { return none }

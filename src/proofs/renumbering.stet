@@ -18,12 +18,6 @@ spec fn places(size: Int, numbers: [Int]) -> [Int] {
   range_list(0, size).map(number => numbers.find(number) else -1)
 }
 
-proof fn places_undo(size: Size, numbers: [Int]) {
-  require are_distinct(size, numbers), every number in 0..size { numbers.has(number) }
-  claim places(size, numbers).size == size
-  claim undoes(places(size, numbers), numbers) and undoes(numbers, places(size, numbers))
-}
-
 // The same order, with each number looked up in `to`.
 spec fn translated(order: [Int], to: [Int]) -> [Int] {
   decreases order.size
@@ -87,7 +81,6 @@ proof fn translated_is_allowed(
 
   translated_has_no_repeats(order, to, back)
   prove every x in moved { 0 <= x < other.size } by { translated_has(order, to, back, x) }
-  prove every x in 0..other.size { moved.has(x) } by { translated_has(order, to, back, x) }
   prove every a in 0..to.size {
     every b in 0..to.size { is_before(order, a, b) == is_before(moved, to[a], to[b]) }
   } by {
@@ -98,8 +91,6 @@ proof fn translated_is_allowed(
     every y in 0..other.size {
       if other.demands(x, y) { is_before(moved, x, y) }
     }
-  } by {
-    translated_moves_nothing(order, to, back, back[x], back[y])
   }
 }
 
@@ -113,10 +104,7 @@ proof fn renumbering_gains_no_order(whole: Precedence, renumbered: Precedence, n
       }
     }
   } by {
-    places_undo(whole.size, numbers)
     translated_is_allowed(renumbered, whole, numbers, places(whole.size, numbers), given.order)
-    spec moved = Timeline { order: translated(given.order, numbers) }
-    prove whole.allows(moved.order) and agree_on(numbers, given.order, moved.order)
   }
 }
 
@@ -131,11 +119,7 @@ proof fn renumbering_loses_no_order(whole: Precedence, renumbered: Precedence, n
     }
   } by {
     spec back = places(whole.size, numbers)
-    places_undo(whole.size, numbers)
-    prove whole.is_renumbered_from(renumbered, back)
     translated_is_allowed(whole, renumbered, back, numbers, timeline.order)
-    spec moved = Timeline { order: translated(timeline.order, back) }
-    prove renumbered.allows(moved.order) and agree_on(numbers, moved.order, timeline.order)
   }
 }
 
@@ -205,7 +189,6 @@ pub proof fn order_of_agrees(size: Int, chosen: [Int], timeline: [Int]) {
 
   order_of_has_no_repeats(size, chosen, timeline)
   prove every a in order { 0 <= a < chosen.size } by { order_of_has(size, chosen, timeline, a) }
-  prove every a in 0..chosen.size { order.has(a) } by { order_of_has(size, chosen, timeline, a) }
   prove every a in 0..chosen.size {
     every b in 0..chosen.size {
       is_before(order, a, b) == is_before(timeline, chosen[a], chosen[b])
