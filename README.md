@@ -1,12 +1,13 @@
 # photo-order
 
-Counts every order in which a box of undated photographs could have been taken, given some clues and a few dates. It prints each picture's possible positions, the share of orders on either side of each pair, and the pair that's most useful to research next. With `--dates`, it prints each picture's dates and the evidence for them instead.
+Counts every order in which a box of undated photographs could have been taken, given some clues and a few dates. It prints each picture's possible positions, the share of orders on either side of each pair, and the pair that's most useful to research next. With `--dates`, it prints each picture's dates and the evidence for them instead. With `--only`, it reports on just the pictures that you name.
 
     stet build -o tmp/photo-order
     tmp/photo-order examples/town.txt
     tmp/photo-order --dates examples/town.txt
+    tmp/photo-order --only fair --only works examples/town.txt
 
-With no file, it reads standard input. It takes up to 24 pictures and 100 events. Twenty pictures take about half a second, and 24 with no clues take about 10 seconds and 520 MB. `--dates` counts nothing, so it doesn't take that time.
+With no file, it reads standard input. It takes up to 24 pictures and 100 events. Twenty pictures take about half a second, and 24 with no clues take about 10 seconds and 520 MB. `--dates` counts nothing, so it doesn't take that time, and `--only` counts just the orders of the chosen pictures.
 
 ## The clue file
 
@@ -100,6 +101,28 @@ A range runs from the first day that all the clues allow to the last. "Before" a
 
 Each reason quotes the fewest lines that force that end: a `dated` line, and then each clue that leads from it to the picture. A contradiction or a mistake gives the same output and exit code as without `--dates`, and no dates.
 
+## Just the pictures for an exhibition
+
+Give `--only NAME` once for each picture that's wanted, in any order. With `--only fair --only ferry`, the file above gives:
+
+    2 of 3 pictures, 1 event, 4 clues, 1 order possible.
+
+    Possible positions, where 1 is the earliest
+      ferry  1  #.  The ferry, no bridge
+      fair   2  .#  Fair day
+
+    Orders on each side of each pair
+      A      B     A earlier  share  B earlier  share  verdict
+      ferry  fair          1   100%          0     0%  ferry is definitely earlier
+
+    Nothing is left to research: the clues settle the order.
+
+Orders, positions, pairs and the question are of the chosen pictures alone, while events and clues are counted over the whole file. With `--dates`, only the chosen pictures get a block, and each quoted line keeps its number in the file.
+
+Every clue still applies. The other pictures are fitted in as events are, so `a before x` and `x before b` put `a` before `b` even if `x` isn't chosen. A pair's verdict and a picture's dates are the same as for the whole box, but a share may differ, since an order of the chosen counts once however the others fit into it. A contradiction anywhere in the file is shown as usual.
+
+Names match as they do in the file, and choosing a picture twice is the same as choosing it once. A name that isn't a picture's, such as an event's, is refused with exit code 2. A file with mistakes is refused first.
+
 ## What's proved and what's tested
 
 ### Proved
@@ -115,16 +138,21 @@ Reading the file (src/clue_file.stet and src/periods.stet):
 
 That proof stops short of where a line ends, what counts as a space after a `#` or a colon, which words are years and months, which days a date covers, which names match, and that a good file is accepted. Those are only tested.
 
+Choosing (src/choice.stet):
+
+- The chosen pictures are exactly those that match a name after `--only`, or all of them if there's no name. Each is there once, in the order listed. The names are refused exactly when one of them matches no picture.
+
 Counting (src/precedence.stet, src/evidence.stet, src/orders.stet, src/findings.stet and src/proofs/promises.stet):
 
-- An order of the pictures is counted once if the events can be fitted into it so as to respect all the clues and dates, and no other is counted. That holds for the total, for each side of each pair and for each position.
+- An order of the chosen pictures is counted once if the other pictures and the events can be fitted into it so as to respect all the clues and dates, and no other is counted. That holds for the total, for each side of each pair and for each position.
 - The two sides of a pair sum exactly to the total.
 - A picture is found to be definitely earlier exactly when every consistent order agrees, and a position is found to be possible exactly when some order has it.
+- Whichever pictures are chosen, one of them is found to be definitely earlier than another exactly when every consistent order of the whole box agrees.
 - The best questions are exactly the open pairs that leave the fewest orders after their less helpful answer, each listed once.
 
 Contradictions (src/evidence.stet, src/loops.stet and src/proofs/promises.stet):
 
-- The clues are found to be contradictory exactly when no order of the pictures and events respects them all, with or without `--dates`.
+- The clues are found to be contradictory exactly when no order of the pictures and events respects them all, with or without `--dates`, and whichever pictures are chosen.
 - Each step of a loop is demanded by the clues, and the lines that it holds for quoting are a clue, or two dates, that demand that step.
 - A loop's own lines allow no order, so at least one of them is wrong, however the pictures were really taken.
 - No two loops share a step.
@@ -154,7 +182,8 @@ The command stops with an error and exit code 101 if one of these fails, and pri
 - Splitting the file into lines, what counts as a space after a `#` or a colon, what a date means, refusing hidden characters and names that start with `#` or end in a colon, which names match, and the list of mistakes in a file that's refused.
 - Which of several equally short reasons is quoted, and how a range is written as years, months or days.
 - That `--dates` gives the same output for a contradiction or a mistake, and doesn't wait for the counts.
+- That `--only` prints just the chosen pictures, each with its own counts or dates, and gives the same output for a contradiction or a mistake.
 - That the loops come shortest first, where each starts, and that no contradiction is left among the steps that aren't shown.
 - Rounding, the exit codes, and the rest of the report: that each name, number and quoted line is printed in its place, and that the first of the best questions is the one asked.
 
-For up to six pictures and events, the tests compare every word of the report with a model that lists every order. For four, they read the printed loops back and check them against the file, and compare the ranges and their reasons with a model that tries every day and every chain. They also run the built program on 24 pictures and 100 events.
+For up to six pictures and events, the tests compare every word of the report with a model that lists every order, with and without `--only`. For four, they read the printed loops back and check them against the file, and compare the ranges and their reasons with a model that tries every day and every chain. They also run the built program on 24 pictures and 100 events.
