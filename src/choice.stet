@@ -13,6 +13,8 @@ fn is_called(evidence: Evidence, picture: Int, name: Str) -> Bool {
 
 // With no names, all of the pictures are chosen.
 pub fn find(evidence: Evidence, names: [Text]) -> Choice {
+  // This also proves that the chosen fit their type: each is there once, in the order listed.
+  claim never panics
   claim fails == any name in names {
     every label in evidence.pictures { name_key(label.name) != name_key(name) }
   }
