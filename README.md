@@ -129,6 +129,8 @@ Names match as they do in the file, and choosing a picture twice is the same as 
 
 These hold for any clues, on runs that finish. `stet prove --list-claims` lists the claims behind them.
 
+The proofs cover what each part of the program works out. Joining the parts into one command is only tested, and so is printing each result beside the right picture's name.
+
 Reading the file (src/clue_file.stet and src/periods.stet):
 
 - If a file is accepted, every line that isn't blank or a comment has become a picture, an event or a clue, as it says. No clue is made up, each is about the pictures or events that its line names, and each keeps that line's number and text.
@@ -136,37 +138,37 @@ Reading the file (src/clue_file.stet and src/periods.stet):
 - No word before a note is ignored. In a line that's accepted, each one is a name, a keyword or a part of a date, in one of the forms above.
 - No picture or event is made up, and no two of them have names that match.
 
-That proof stops short of where a line ends, what counts as a space after a `#` or a colon, which words are years and months, which days a date covers, which names match, and that a good file is accepted. Those are only tested.
+All of the rules in this section rely on some details of reading that are only tested: where a line ends, what counts as a space, which words are years and months, which days a date covers, and which names match.
 
 Choosing (src/choice.stet):
 
-- The chosen pictures are exactly those that match a name after `--only`, or all of them if there's no name. Each is there once, in the order listed. The names are refused exactly when one of them matches no picture.
+- The chosen pictures are exactly those that match a name after `--only`, or all of them if there's no name. None is chosen twice.
+- The names are refused exactly when one of them matches no picture.
 
 Counting (src/precedence.stet, src/evidence.stet, src/orders.stet, src/findings.stet and src/proofs/promises.stet):
 
 - An order of the chosen pictures is counted once if the other pictures and the events can be fitted into it so as to respect all the clues and dates, and no other is counted. That holds for the total, for each side of each pair and for each position.
 - The two sides of a pair sum exactly to the total.
-- A picture is found to be definitely earlier exactly when every consistent order agrees, and a position is found to be possible exactly when some order has it.
-- Whichever pictures are chosen, one of them is found to be definitely earlier than another exactly when every consistent order of the whole box agrees.
-- The best questions are exactly the open pairs that leave the fewest orders after their less helpful answer, each listed once.
+- One picture is found to be definitely earlier than another exactly when every consistent order of the whole box agrees, whichever pictures are chosen.
+- A position is found to be possible exactly when some consistent order of the chosen pictures has it.
+- The most useful pairs are exactly the open ones that leave the fewest orders after their less helpful answer. Each is found once.
 
-Contradictions (src/evidence.stet, src/loops.stet and src/proofs/promises.stet):
+Contradictions (src/evidence.stet, src/findings.stet and src/loops.stet):
 
-- The clues are found to be contradictory exactly when no order of the pictures and events respects them all, with or without `--dates`, and whichever pictures are chosen.
-- Each step of a loop is demanded by the clues, and the lines that it holds for quoting are a clue, or two dates, that demand that step.
-- A loop's own lines allow no order, so at least one of them is wrong, however the pictures were really taken.
+- The clues are found to be contradictory exactly when no order of the pictures and events respects them all, whichever pictures are chosen.
+- Each step of a loop comes with a clue, or two dates, from the file that demand that step.
 - No two loops share a step.
 
 Dates (src/ranges.stet):
 
 - Ranges are only worked out for clues that don't contradict each other, and there's one for each picture.
-- A picture's range holds a day exactly when it can be given that day, and every other picture and event some day, so that all the clues are true.
-- The lines held for an end are a date and then clues that lead from it to the picture. They force that end by themselves, and no shorter such chain gives it.
+- A day is in a picture's range exactly when all the clues can be true with the picture taken on that day.
+- The reason for each end of a range is a date, and then clues that lead from it to the picture. Those lines force that end by themselves, and no shorter such chain gives it.
 
-These proofs stop at the findings, before they're laid out. Just three things are proved of the report's words (src/report.stet and src/figures.stet):
+The report's words (src/report.stet and src/figures.stet):
 
-- The number in "N other pairs would be just as useful" is one fewer than the number of best questions, and the line is left out if there's only one.
-- A pair's verdict is "open" exactly when neither side has all the orders. Otherwise it names the picture whose side has them all.
+- The number in "N other pairs would be just as useful" is one fewer than the number of most useful pairs, and the line is left out if there's only one.
+- A pair's verdict is "open" exactly when neither side has all the orders. Otherwise it goes to the side that has them all.
 - A share is written as 0% only for none of the total, and as 100% only for all of it.
 
 ### Checked on every run
@@ -174,16 +176,20 @@ These proofs stop at the findings, before they're laid out. Just three things ar
 The command stops with an error and exit code 101 if one of these fails, and prints no report.
 
 - No count overflows.
-- A contradiction comes with at least one loop, and each loop's steps join up.
+- A contradiction comes with at least one loop.
+- Each loop's steps join up and lead back to its start. It's proved that any loop that passes this check has at least one wrong line, however the pictures were really taken.
 - A range of positions, such as "2 to 5", has no gaps.
 
 ### Only tested
 
-- Splitting the file into lines, what counts as a space after a `#` or a colon, what a date means, refusing hidden characters and names that start with `#` or end in a colon, which names match, and the list of mistakes in a file that's refused.
+Besides the gaps that are named under "Proved":
+
+- That a good file is accepted, that hidden characters and names that start with `#` or end in a colon are refused, and the list of mistakes in a file that's refused.
+- That pictures and pairs keep the order of the `picture` lines, and that the first of the most useful pairs is the one suggested.
 - Which of several equally short reasons is quoted, and how a range is written as years, months or days.
-- That `--dates` gives the same output for a contradiction or a mistake, and doesn't wait for the counts.
-- That `--only` prints just the chosen pictures, each with its own counts or dates, and gives the same output for a contradiction or a mistake.
+- That `--only` prints just the chosen pictures, and that `--dates` doesn't wait for the counts.
+- That neither option changes the output for a contradiction or a mistake in the file.
 - That the loops come shortest first, where each starts, and that no contradiction is left among the steps that aren't shown.
-- Rounding, the exit codes, and the rest of the report: that each name, number and quoted line is printed in its place, and that the first of the best questions is the one asked.
+- Rounding, the exit codes, and the rest of the report: that each name, number and quoted line is printed in its place.
 
 For up to six pictures and events, the tests compare every word of the report with a model that lists every order, with and without `--only`. For four, they read the printed loops back and check them against the file, and compare the ranges and their reasons with a model that tries every day and every chain. They also run the built program on 24 pictures and 100 events.
