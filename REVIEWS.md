@@ -22,3 +22,27 @@ The program does each of these as README.md says, but they could mislead someone
 3. **So can a print's number, if it's typed with a space after its `#`.** `# 12 before # 13` is a comment. With `13 dated 1900` and `12 dated 1910`, the report says "13 is definitely earlier", and shows no loop. Should such a comment be pointed out, though it's also how a clue is set aside on purpose?
 
 Names that only look alike, such as `O'Brien` and `O’Brien`, can still list one picture twice. The owner has already settled that.
+
+## 2027-01-07, again, at 0ef7029
+
+No bug was found. This review looked where the one above didn't.
+
+### What was tried
+
+- 1,200 random files of 8 to 24 pictures and up to 100 events, with ties and with the lines shuffled, against a separate model:
+  - In the 458 that contradicted themselves, each of the 3,380 loops was a shortest one among the steps not yet shown, started from the right name, and quoted the right lines. No contradiction was left over.
+  - In the other 742, every word of `--dates` matched, with reasons of up to 24 lines.
+  - In 707 of those, so did every position, count, share, verdict and question, with or without `--only`. The other 35 were too large for the model to count.
+- 15,000 damaged copies of examples/town.txt. None crashed the program. In those that gave a report, the first line accounted for every line that isn't blank or a comment. In those that were refused, the mistakes came in order, one to a line.
+- Every Unicode character in a note, and in a clue's name. No control character was printed. A fada or a dot matches whether it's typed as one character or two, and `1²` and `012` aren't `12`.
+- The command line: `--only=NAME`, options after the file, a missing name, two names after one `--only`, mistyped options, 20,000 options, two files, a folder, odd file names and closed streams.
+- Ranges that overlap themselves, such as `June 1905 to 1905`, half-written ranges, huge day numbers, and clues about the 25th picture or the 101st event.
+- A file replaced during a count, and one cut short at every byte. A cut that leaves a good line, such as `works dated 1887` from `works dated 1887 to 1889`, is read as it stands.
+- Files built to be slow, with a clue for each pair of 124 names, or a 10 MB line. The slowest had 2,207 loops, and took 2 s.
+
+### For the owner to decide
+
+The three points above are still open. Neither of these gives a wrong answer about a picture.
+
+1. **One mistyped date can be shown as dozens of loops.** Give a picture both `fair dated 1905` and `fair dated 1805`, in a file with 30 events dated between those years. There are 31 loops, each quoting both lines, and then "At least one line in each loop is wrong". That's true, and NOTES.md allows it, since the loops share no step. But only the first is needed, and the rest put 30 good lines under suspicion. Should a loop be left out if it quotes all the lines of one that's already shown?
+2. **`--help` on a full disk exits with 101.** README.md gives 3 for output that couldn't be written, which is what a report and the dates give, and it gives 101 only for a failed check. `photo-order --help > /dev/full` does say that it couldn't write. Is the help meant to come under that rule?
