@@ -283,6 +283,137 @@ test "a loop may pass through events, or hold only events" with scenarios {
   })
 }
 
+const mistyped_fair = "picture fair\nfair dated 1905\nfair dated 1805\n"
+
+// The result for a file that starts with `mistyped_fair`, and has these other loops.
+fn fair_loop_and(others: [Str]) -> CommandResult {
+  start = """
+    The clues contradict each other, so no order is possible.
+
+    Loop: fair -> fair
+      fair is before fair, since its dates don't overlap
+        line 3: fair dated 1805
+        line 2: fair dated 1905
+    """
+
+  end = "At least one line in each loop is wrong. Correct it, and run this again.\n"
+  CommandResult { exit_code: 1, stdout: ([start] + others + [end]).join("\n\n") }
+}
+
+test "one mistyped date is shown once, whatever is dated in between" with scenarios {
+  with_tool(() => {
+    rest = """
+      event railway
+      event bridge
+      railway dated 1880
+      bridge dated 1889
+      """
+
+    expect run_command("", input: mistyped_fair + rest) == fair_loop_and([])
+  })
+}
+
+test "two mistyped dates are shown once each, with or without the options" with scenarios {
+  with_tool(() => {
+    rest = """
+      picture quay
+      event light
+      light dated 1912
+      light dated 1812: parish notes
+      quay dated 1890
+      """
+
+    other = """
+      Loop: light -> light
+        light is before light, since its dates don't overlap
+          line 7: light dated 1812: parish notes
+          line 6: light dated 1912
+      """
+
+    options = each("", "--dates", "--only quay", "--dates --only quay")
+    expect run_command(options, input: mistyped_fair + rest) == fair_loop_and([other])
+  })
+}
+
+test "a loop that quotes just one of two dates that don't overlap is still shown" with scenarios {
+  with_tool(() => {
+    rest = """
+      event railway
+      event bridge
+      railway dated 1880
+      bridge dated 1889
+      fair after bridge: seen from it
+      """
+
+    other = """
+      Loop: fair -> bridge -> fair
+        fair is before bridge, by date
+          line 3: fair dated 1805
+          line 7: bridge dated 1889
+        bridge is before fair
+          line 8: fair after bridge: seen from it
+      """
+
+    expect run_command("", input: mistyped_fair + rest) == fair_loop_and([other])
+  })
+}
+
+test "a step of a loop that's left out may appear in another loop" with scenarios {
+  with_tool(() => {
+    rest = """
+      picture regatta
+      event bridge
+      bridge dated 1889
+      regatta after bridge
+      regatta before fair
+      """
+
+    other = """
+      Loop: fair -> bridge -> regatta -> fair
+        fair is before bridge, by date
+          line 3: fair dated 1805
+          line 6: bridge dated 1889
+        bridge is before regatta
+          line 7: regatta after bridge
+        regatta is before fair
+          line 8: regatta before fair
+      """
+
+    expect run_command("", input: mistyped_fair + rest) == fair_loop_and([other])
+  })
+}
+
+test "a mistyped date hides no loop among the other pictures" with scenarios {
+  with_tool(() => {
+    rest = """
+      picture mill
+      picture ruin
+      picture tram
+      picture quay
+      mill dated 1850 or later
+      ruin dated 1900 or earlier
+      mill before ruin
+      ruin before tram
+      tram before quay
+      quay before mill
+      """
+
+    other = """
+      Loop: mill -> ruin -> tram -> quay -> mill
+        mill is before ruin
+          line 10: mill before ruin
+        ruin is before tram
+          line 11: ruin before tram
+        tram is before quay
+          line 12: tram before quay
+        quay is before mill
+          line 13: quay before mill
+      """
+
+    expect run_command("", input: mistyped_fair + rest) == fair_loop_and([other])
+  })
+}
+
 test "--dates gives each picture's range, with its reasons and its note" with scenarios {
   with_tool(() => {
     input = """
