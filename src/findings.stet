@@ -6,7 +6,7 @@ import ./loops { Loop }
 import ./orders { Count, Picture, Tally, is_before }
 import ./precedence { Timeline, agree_on }
 
-pub type Loops = List<Loop> where it.size > 0
+pub type Loops = List<Loop> where it.size > 0, loops.show_clashing_dates_once(it)
 pub type Outcome = consistent(Tally) | contradictory(Loops)
 
 // The counts are of the chosen pictures, but a loop may be anywhere in the clues.
@@ -21,6 +21,7 @@ pub fn outcome(evidence: Evidence, chosen: Chosen) -> Outcome {
     every found in shown { found.is_backed_by(evidence) }
   }
 
+  // allow(slow-guard): The loops are checked once in a run, which costs less than finding them.
   constraints = evidence.constraints(chosen) else return :contradictory(loops.find(evidence))
   prove every given: Timeline {
     if constraints.allows(given.order) { constraints.allowed_orders().size > 0 }

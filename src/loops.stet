@@ -1,6 +1,6 @@
 // Explains why no order fits the clues.
 import graph { Graph }
-import ./evidence { Evidence, Link, is_linked, one_for_each_pair }
+import ./evidence { Evidence, Link, Source, is_linked, one_for_each_pair }
 
 // Links that lead from a picture or an event back to itself.
 pub data Loop { links: List<Link> }
@@ -12,6 +12,21 @@ pub spec fn Loop.is_backed_by(self, evidence: Evidence) -> Bool {
   every link in @links {
     evidence.demands(link.earlier, link.later) and evidence.supports(link)
   }
+}
+
+fn Loop.quotes(self, line: Source) -> Bool {
+  @links.any(link => match link.reason {
+    :stated(source) => source == line
+    :dated(earlier, later) => earlier == line or later == line
+  })
+}
+
+// True if the two dates in a loop of one name are never both quoted by another of these loops.
+pub fn show_clashing_dates_once(loops: [Loop]) -> Bool {
+  loops.all(shown => {
+    [Link { reason: :dated(earlier, later), .. }] = shown.links else return true
+    loops.count(found => found.quotes(earlier) and found.quotes(later)) == 1
+  })
 }
 
 // It starts from its lowest number, which is its first-listed picture if it has any.

@@ -48,3 +48,16 @@ test "every set of clues on three pictures has a loop exactly when no order fits
     expect_model(3, pairs.filter(((a, b)) => (chosen >> (3 * a + b)) & 1 == 1))
   }
 }
+
+test "the check on clashing dates refuses just the loops that quote both again" {
+  lines = "picture a\npicture b\npicture c\na dated 1905\na dated 1805\nb dated 1880\n"
+  links = clue_file.parse(lines + "b before c\nc before a\n").links()
+  [a_a, a_b, b_a, b_c, c_a] = links else panic("there are five links")
+  alone = Loop { links: [a_a] }
+  with_both = Loop { links: [a_b, b_a] }
+  with_one = Loop { links: [a_b, b_c, c_a] }
+  expect not show_clashing_dates_once([alone, with_both])
+  expect not show_clashing_dates_once([with_both, alone])
+  expect show_clashing_dates_once([alone, with_one])
+  expect show_clashing_dates_once([with_both])
+}

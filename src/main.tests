@@ -1,6 +1,7 @@
 // These tests run the real main on a simulated machine.
 import server/scenarios { CommandResult, run_command, start_command, write_file }
 import ./model
+import ./model_loops { Clue, Step }
 import ./model_report
 
 fn with_tool(scene: fn()) {
@@ -794,10 +795,6 @@ test "a reader that goes away ends the tool with 141" with scenarios {
   })
 }
 
-// A clue about pictures and events that are called p0, p1 and so on. Its years are counted from
-// 1900.
-type Clue = before(Int, Int) | after(Int, Int) | dated(subject: Int, first: Int, last: Int)
-
 fn Clue.line(self) -> Text {
   match self {
     :before(a, b) => "p{a} before p{b}"
@@ -830,44 +827,57 @@ fn step_from(quoted: [Clue]) -> (Int, Int)? {
 }
 
 // Reads a printed loop back, checks it against the clues, and returns its steps.
-fn checked_loop(printed: Str, size: Size, clues: [Clue]) -> List<(Int, Int)> {
+fn checked_loop(printed: Str, size: Size, clues: [Clue]) -> List<Step> {
   lines = printed.lines()
-  var headings = List<Text>(), quotes = List<List<Clue>>()
+  var headings = List<Text>(), places = List<List<Int>>()
   for line in lines[1..] {
     if line.strip_prefix("    line ") is some(quote) {
       (number, text) = quote.cut_text(": ")
-      clue = clues[(number.to_int() else panic("a quote has a number")) - size - 1]
-      expect (text else "") == clue.line()
-      quotes[quotes.size - 1].push(clue)
+      at = (number.to_int() else panic("a quote has a number")) - size - 1
+      expect (text else "") == clues[at].line()
+      places[places.size - 1].push(at)
     } else {
       headings.push(line.trim().cut(',').0)
-      quotes.push([])
+      places.push([])
     }
   }
 
+  quotes = places.map(quoted => quoted.map(at => clues[at]))
   steps = quotes.map(quoted => step_from(quoted) else panic("these lines don't demand a step"))
   expect headings == steps.map(((a, b)) => "p{a} is before p{b}")
   expect lines[0] == "Loop: " + steps.map(((a, _)) => "p{a} -> ").join("") + "p{steps[0].0}"
   expect steps.all(((a, _)) => steps[0].0 <= a)
   for i, step in steps { expect step.1 == steps[(i + 1) % steps.size].0 }
   expect orders_that_fit(size, quotes.flat_map(quoted => quoted)).is_empty()
-  steps
+  List.filled_by(steps.size, i => Step {
+    earlier: steps[i].0,
+    later: steps[i].1,
+    quoted: places[i],
+  })
 }
 
 fn expect_loops(output: Str, size: Size, clues: [Clue]) {
   paragraphs = output.split_text("\n\n").list()
   loops = paragraphs[1..paragraphs.size - 1].map(printed => checked_loop(printed, size, clues))
-  shown = loops.flat_map(steps => steps)
+  expect loops == model_loops.shown(size, clues)
+
+  shown = loops.flat_map(steps => steps.map(step => (step.earlier, step.later)))
   expect loops.map(steps => steps.size).is_sorted()
   expect Set.of(shown).size == shown.size
 
-  // No contradiction is left among the steps that aren't shown.
-  var demanded = clues.filter_map(clue => step_from([clue]))
-  for one in clues {
-    demanded += clues.filter_map(other => step_from([one, other]))
+  // A name whose own dates were shown as a loop quotes one of them in each step by date from it,
+  // and the other in each step by date to it. Without either kind, no contradiction is left among
+  // the steps that aren't shown.
+  stated = clues.filter_map(clue => step_from([clue]))
+  by_date = clues.flat_map(one => clues.filter_map(other => step_from([one, other])))
+  mistyped = shown.filter(((a, b)) => a == b and not stated.has((a, b))).map(step => step.0)
+  for kept in [
+    by_date.filter(((a, _)) => not mistyped.has(a)),
+    by_date.filter(((_, b)) => not mistyped.has(b)),
+  ] {
+    unshown = (stated + kept).filter(step => not shown.has(step))
+    expect not model.consistent_orders(size, unshown).is_empty()
   }
-
-  expect not model.consistent_orders(size, demanded.filter(step => not shown.has(step))).is_empty()
 }
 
 // The last few of the `size` names are events. They're listed first, which mustn't matter.
@@ -1013,4 +1023,35 @@ test "the loops that are printed for many clues and dates quote the right lines"
   })
 
   with_tool(() => expect_model(4, clues))
+}
+
+type OneOfSix = Int where 0 <= it < 6
+type SomeSequences = List<(OneOfSix, OneOfSix)> where it.size <= 10
+type ManyYears = List<(OneOfSix, OneOfSix)> where 4 <= it.size <= 10
+
+test "the loops match the model when names have dates that don't overlap" (
+  stated: SomeSequences,
+  dated: ManyYears,
+) with scenarios {
+  clues = stated.map(((a, b)) => Clue.before(a, b))
+    + dated.map(((subject, year)) => Clue.dated(subject, year, year))
+  with_tool(() => expect_report(6, 2, clues))
+}
+
+test "the loops match the model in odd cases of dates that don't overlap" with scenarios {
+  mistyped: List<Clue> = [:dated(1, 9, 9), :dated(1, 0, 0), :dated(0, 5, 5)]
+  more: List<Clue> = each(
+    // A detour through p2 mustn't let the loop through p0 back in.
+    [:before(1, 2), :before(2, 1)],
+    // One loop quotes the earlier date, and one that's just as short quotes the later.
+    [:dated(2, 5, 5), :dated(3, 5, 5), :before(1, 2), :after(1, 3)],
+    [:dated(2, 5, 5), :dated(3, 5, 5), :after(1, 2), :before(1, 3)],
+    // The loop of p1 alone quotes a clue, so its dates haven't been shown.
+    [:before(1, 1)],
+    // There's a third date, or the two are repeated.
+    [:dated(1, 3, 3)],
+    [:dated(1, 0, 0), :dated(1, 9, 9)],
+  )
+
+  with_tool(() => expect_model(4, mistyped + more))
 }

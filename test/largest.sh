@@ -83,12 +83,22 @@ code=0
 [ "$code" = 1 ]
 expect_lines 1 '^Loop: fire -> fire$'
 
-# Each of the 124 has two dates that don't overlap, so it's a loop, and so is each pair.
-code=0
+# Each of the 124 has two dates that don't overlap, so it's a loop. A loop of any pair would quote
+# those dates again.
 {
   pictures 24
   events 100
   { pictures 24; events 100; } | awk '{ print $2 " dated 1800"; print $2 " dated 1900" }'
-} | "$PROGRAM" --dates > out || code=$?
+} > mistyped
+code=0
+"$PROGRAM" --dates mistyped > out || code=$?
+[ "$code" = 1 ]
+expect_lines 124 '^Loop: '
+
+# With a clue for each pair, its loop quotes just one date of each, so it's shown too.
+{ pictures 24; events 100; } |
+  awk '{ for (i = 1; i < NR; i++) print name[i] " before " $2; name[NR] = $2 }' >> mistyped
+code=0
+"$PROGRAM" --dates mistyped > out || code=$?
 [ "$code" = 1 ]
 expect_lines $((124 + 124 * 123 / 2)) '^Loop: '
