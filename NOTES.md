@@ -14,15 +14,18 @@ None.
 8. A picture's range holds exactly the days on which the clues allow it to have been taken, and the lines quoted for an end force that end by themselves.
 9. A contradiction or a mistake gives the same output and exit code with `--dates` as without, and no dates.
 10. Only the chosen pictures get a position, a pair, a question or a block of dates.
+11. Once two dates have been shown as a loop of one name, no other loop that's shown quotes both.
+12. Every other loop in the clues is shown, or shares a step with one that is.
 
 ## Other rules
 - The most useful pair is the one nearest to an even split, which leaves the fewest orders after its less helpful answer.
 - No two pictures or events share a moment. Two of the same day still came one after the other, so both orders count, and clues that put each before the other are a loop.
 - A share is rounded to a tenth of a percent, with ties to even. Only a certainty is shown as 0% or 100%, and what would round to those is shown as <0.1% or >99.9%.
 - Positions are listed by each picture's earliest position, and then its latest. Pairs are listed in the order of the `picture` lines, and of equally useful pairs the first is suggested.
-- A picture or an event may have several dates, which all apply. Two that don't overlap are shown as a loop of that one name.
+- A picture or an event may have several dates, which all apply. If any two don't overlap, the one that ends first and the one that starts last are shown as a loop of that one name. Its other steps by date quote only those two, so a third date may come to light only once they're mended.
+- A clue that puts a name before itself is quoted in that name's loop, in place of any dates. Other loops may then quote both of its dates.
 - The loops that are shown share no step, and come shortest first. Each step quotes one clue, or one pair of dates, even if others say the same. So mending a loop can bring another to light.
-- A loop starts from its first-listed picture, or else its first-listed event.
+- A loop starts from its first-listed picture, or else its first-listed event. Equally short loops come in the order that their names are listed, with pictures before events.
 - Of equally short reasons for an end of a range, `--dates` quotes the one with the lowest line numbers, compared in the order printed.
 - Only `or earlier` and `or later` leave an end unknown. The years 0000 and 9999 are ends like any other, and a year is always printed with four digits.
 - `--dates` never waits for the orders to be counted, and nor does a contradiction.

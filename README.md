@@ -62,6 +62,8 @@ If the clues contradict each other, nothing is counted. Add `works dated 1912` t
 
     At least one line in each loop is wrong. Correct it, and run this again.
 
+Two dates of one name that don't overlap, such as `fair dated 1905` and `fair dated 1805`, are shown as the loop `fair -> fair`. Any other loop that would quote both of those lines is then left out. A loop that quotes just one of them can tell you which to doubt, so it's treated like any other: it's shown, unless it shares a step with one that is.
+
 The exit code is 0 for a report or the dates, 1 for a contradiction, 2 for input that can't be used, and 3 if the output couldn't be written. It's 141 if the output's reader stops early, as `head` does. Every line that can't be understood is listed, and then there's no report.
 
 ## Events
@@ -178,6 +180,7 @@ The command stops with an error and exit code 101 if one of these fails, and pri
 - No count overflows.
 - A contradiction comes with at least one loop.
 - Each loop's steps join up and lead back to its start. It's proved that any loop that passes this check has at least one wrong line, however the pictures were really taken.
+- Two dates that are shown as a loop of one name are never both quoted by another loop.
 - A range of positions, such as "2 to 5", has no gaps.
 
 ### Only tested
@@ -189,7 +192,7 @@ Besides the gaps that are named under "Proved":
 - Which of several equally short reasons is quoted, and how a range is written as years, months or days.
 - That `--only` prints just the chosen pictures, and that `--dates` doesn't wait for the counts.
 - That neither option changes the output for a contradiction or a mistake in the file.
-- That the loops come shortest first, where each starts, and that no contradiction is left among the steps that aren't shown.
+- That the loops come shortest first, where each starts, and that a loop is left out only if it shares a step with one that's shown, or quotes both dates from a loop of one name.
 - Rounding, the exit codes, and the rest of the report: that each name, number and quoted line is printed in its place.
 
-For up to six pictures and events, the tests compare every word of the report with a model that lists every order, with and without `--only`. For four, they read the printed loops back and check them against the file, and compare the ranges and their reasons with a model that tries every day and every chain. They also run the built program on 24 pictures and 100 events.
+For up to six pictures and events, the tests compare every word of the report with a model that lists every order, with and without `--only`. For four, they read the printed loops back and check them against the file, and compare the ranges and their reasons with a model that tries every day and every chain. For four and for six, they compare the printed loops with a model that lists every loop. They also run the built program on 24 pictures and 100 events.
