@@ -23,6 +23,35 @@ test "reads a file or standard input" with scenarios {
   })
 }
 
+test "the help goes to standard output" with scenarios {
+  with_tool(() => {
+    stdout = """
+      usage: photo-order [options] [FILE]
+      Counts the orders in which some photographs could have been taken, and finds the question
+      that would narrow them most. It reads FILE, or else standard input, with lines such as:
+
+      picture works: The bridge being built
+      picture fair
+      works before fair: the bridge is finished
+      fair after works
+      fair dated 14 June 1905: postmark
+      works dated 1890 to 1895
+      works dated 1900 or earlier
+      event opening: The bridge opens
+      fair after opening
+
+      An event happened at one moment. Clues name it as they do a picture, but it gets no position.
+      Nor does a picture that --only leaves out, though the clues about it still count.
+        --dates      print each picture's dates and the lines behind them, in place of the report
+        --only NAME  report on just the pictures that are named this way (can be repeated)
+        -h, --help
+
+      """
+
+    expect run_command(each("--help", "-h")) == CommandResult { exit_code: 0, stdout }
+  })
+}
+
 test "input that can't be used gives no report" with scenarios {
   with_tool(() => {
     expect run_command("x") == refusal("photo-order: \"x\": no such file or folder\n")
