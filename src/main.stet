@@ -51,6 +51,12 @@ fn print_report(exit_code: u8, text: Str) -> u8 {
 }
 
 fn main() -> u8 {
+  // Only print_report gives lost output its exit code. The two cli functions would print the help
+  // themselves, so they're never asked to.
+  claim never uses Stdout except [print_report, cli.read, cli.report]
+  claim before cli.read(prints_help: prints) { not prints }
+  claim before cli.report(stop) { stop.reason is not :help }
+
   options = cli.read<Options>("photo-order") catch e { return cli.report(e) }
   file = io.reader_or_stdin(options.file?.path()).read_all() catch e {
     return complain(exit_bad_input, "{e}")
