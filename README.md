@@ -64,7 +64,7 @@ If the clues contradict each other, nothing is counted. Add `works dated 1912` t
 
 Two dates of one name that don't overlap, such as `fair dated 1905` and `fair dated 1805`, are shown as the loop `fair -> fair`. Any other loop that would quote both of those lines is then left out. A loop that quotes just one of them can tell you which to doubt, so it's treated like any other: it's shown, unless it shares a step with one that is.
 
-The exit code is 0 for a report or the dates, 1 for a contradiction, 2 for input that can't be used, and 3 if the output couldn't be written. It's 141 if the output's reader stops early, as `head` does. Every line that can't be understood is listed, and then there's no report.
+The exit code is 0 for a report, the dates or the help, 1 for a contradiction, 2 for input that can't be used, and 3 if the output couldn't be written, even if it was only the help. It's 141 if the output's reader stops early, as `head` does. Every line that can't be understood is listed, and then there's no report.
 
 ## Events
 
@@ -172,6 +172,10 @@ The report's words (src/report.stet and src/figures.stet):
 - The number in "N other pairs would be just as useful" is one fewer than the number of most useful pairs, and the line is left out if there's only one.
 - A pair's verdict is "open" exactly when neither side has all the orders. Otherwise it goes to the side that has them all.
 - A share is written as 0% only for none of the total, and as 100% only for all of it.
+
+Printing (src/main.stet):
+
+- All that the program itself prints to standard output goes through one function, and the library that reads the command line is never asked to print the help. That this function gives exit code 3 for lost output is only tested.
 
 ### Checked on every run
 

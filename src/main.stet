@@ -57,7 +57,14 @@ fn main() -> u8 {
   claim before cli.read(prints_help: prints) { not prints }
   claim before cli.report(stop) { stop.reason is not :help }
 
-  options = cli.read<Options>("photo-order") catch e { return cli.report(e) }
+  options = cli.read<Options>("photo-order", prints_help: false) catch e {
+    if e.reason is :help {
+      return print_report(0, e.help.map(line => "{line}\n").join(""))
+    }
+
+    return cli.report(e)
+  }
+
   file = io.reader_or_stdin(options.file?.path()).read_all() catch e {
     return complain(exit_bad_input, "{e}")
   }
