@@ -27,6 +27,8 @@ A note starts at the first colon that's followed by a space or the end of the li
 
 For both rules, a tab or any other kind of space counts as a space.
 
+**Nothing in a note or a comment is ever read as a clue,** and there's no warning if it looks like one. So `quay dated 1900: or later` means just 1900, `picture quay: dated 1900` gives no date, and `# 12 before # 13` is a comment.
+
 The file above gives:
 
     3 pictures, 2 clues, 3 orders possible.
@@ -122,6 +124,8 @@ Give `--only NAME` once for each picture that's wanted, in any order. With `--on
 Orders, positions, pairs and the question are of the chosen pictures alone, while events and clues are counted over the whole file. With `--dates`, only the chosen pictures get a block, and each quoted line keeps its number in the file.
 
 Every clue still applies. The other pictures are fitted in as events are, so `a before x` and `x before b` put `a` before `b` even if `x` isn't chosen. A pair's verdict and a picture's dates are the same as for the whole box, but a share may differ, since an order of the chosen counts once however the others fit into it. A contradiction anywhere in the file is shown as usual.
+
+**With `--only`, the larger share of an open pair can move to the other side.** Only "definitely earlier" is safe to hang pictures by. For example, take the pictures `a` to `e`, with `c before a`, `d before e` and `e before b`. The full report has `a` earlier than `b` in 60.0% of the orders, but with `--only a --only b --only c` it's 33.3%.
 
 Names match as they do in the file, and choosing a picture twice is the same as choosing it once. A name that isn't a picture's, such as an event's, is refused with exit code 2. A file with mistakes is refused first.
 

@@ -46,3 +46,5 @@ The three points above are still open. Neither of these gives a wrong answer abo
 
 1. **One mistyped date can be shown as dozens of loops.** Give a picture both `fair dated 1905` and `fair dated 1805`, in a file with 30 events dated between those years. There are 31 loops, each quoting both lines, and then "At least one line in each loop is wrong". That's true, and NOTES.md allows it, since the loops share no step. But only the first is needed, and the rest put 30 good lines under suspicion. Should a loop be left out if it quotes all the lines of one that's already shown?
 2. **`--help` on a full disk exits with 101.** README.md gives 3 for output that couldn't be written, which is what a report and the dates give, and it gives 101 only for a failed check. `photo-order --help > /dev/full` does say that it couldn't write. Is the help meant to come under that rule?
+
+The owner has since settled all five points. These two are mended. The first review's three stay as they are, and README.md gives them as limits.

@@ -142,6 +142,25 @@ test "comments are skipped, with any number of # and any kind of space" with sce
   })
 }
 
+test "a note or a comment that looks like a clue isn't one, and gets no warning" with scenarios {
+  with_tool(() => {
+    input =
+      "picture quay: dated 1900\npicture fair\nfair dated 1905: or later\n# quay before fair\n"
+    stdout = """
+      quay is undated: dated 1900
+
+      fair dated 1905
+        no earlier, because
+          line 3: fair dated 1905: or later
+        no later, because
+          line 3: fair dated 1905: or later
+
+      """
+
+    expect run_command("--dates", input: input) == CommandResult { exit_code: 0, stdout }
+  })
+}
+
 test "a colon inside a word doesn't cut a name or a date short" with scenarios {
   with_tool(() => {
     expect run_command("", input: "picture 1975:12: The quay\npicture fair\nfair before 1975:13\n")
@@ -772,6 +791,16 @@ test "a picture that isn't chosen still orders and dates those that are" with sc
     expect run_command("--dates --only b", input: input).stdout
       == "b dated 1900 or later\n  no earlier, because\n"
         + "    line 6: x dated 1900\n    line 5: x before b\n"
+  })
+}
+
+test "--only can move the larger share of an open pair to the other side" with scenarios {
+  with_tool(() => {
+    input = "picture a\npicture b\npicture c\npicture d\npicture e\n"
+      + "c before a\nd before e\ne before b\n"
+    expect printed_lines(run_command("", input: input)).has("a b 6 60.0% 4 40.0% open")
+    expect printed_lines(run_command("--only a --only b --only c", input: input))
+      .has("a b 1 33.3% 2 66.7% open")
   })
 }
 
