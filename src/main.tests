@@ -845,6 +845,254 @@ test "a file with mistakes or no pictures is refused before the names are looked
   })
 }
 
+test "a chain through a picture that isn't chosen and an event orders its two ends" with scenarios {
+  with_tool(() => {
+    input = """
+      picture fair: Fair day
+      picture works
+      picture ferry
+      picture quay
+      event bridge
+      ferry before works
+      works before bridge
+      fair after bridge
+      """
+
+    stdout = """
+      3 of 4 pictures, 1 event, 3 clues, 3 orders possible.
+
+      Possible positions, where 1 is the earliest
+        ferry  1 to 2  ##.
+        quay   1 to 3  ###
+        fair   2 to 3  .##  Fair day
+
+      Orders on each side of each pair
+        A      B      A earlier  share  B earlier  share  verdict
+        fair   ferry          0     0%          3   100%  ferry is definitely earlier
+        fair   quay           1  33.3%          2  66.7%  open
+        ferry  quay           2  66.7%          1  33.3%  open
+
+      Research next: was fair taken before quay?
+        Yes would leave 1 order (33.3%).
+        No would leave 2 orders (66.7%).
+        1 other pair would be just as useful.
+
+      """
+
+    expect run_command("--only fair --only ferry --only quay", input: input)
+      == CommandResult { exit_code: 0, stdout }
+  })
+}
+
+test "a picture that isn't chosen passes on its dates, and a name may start with a dash"
+    with scenarios {
+  with_tool(() => {
+    input = """
+      picture -a
+      picture works
+      picture quay
+      works dated 1887 to 1889
+      -a after works
+      -a dated 9999 or earlier
+      quay dated 0000 or later
+      quay before works
+      """
+
+    stdout = """
+      -a dated 1887 to 9999
+        no earlier, because
+          line 4: works dated 1887 to 1889
+          line 5: -a after works
+        no later, because
+          line 6: -a dated 9999 or earlier
+
+      quay dated 0000 to 1889
+        no earlier, because
+          line 7: quay dated 0000 or later
+        no later, because
+          line 4: works dated 1887 to 1889
+          line 8: quay before works
+
+      """
+
+    expect run_command("--dates --only -a --only quay", input: input)
+      == CommandResult { exit_code: 0, stdout }
+  })
+}
+
+test "a clue that puts a name before itself is quoted in place of its dates" with scenarios {
+  with_tool(() => {
+    input = """
+      picture fair
+      event bridge
+      fair dated 1905
+      fair dated 1805
+      bridge dated 1889
+      fair before fair
+      """
+
+    stdout = """
+      The clues contradict each other, so no order is possible.
+
+      Loop: fair -> fair
+        fair is before fair
+          line 6: fair before fair
+
+      Loop: fair -> bridge -> fair
+        fair is before bridge, by date
+          line 4: fair dated 1805
+          line 5: bridge dated 1889
+        bridge is before fair, by date
+          line 5: bridge dated 1889
+          line 3: fair dated 1905
+
+      At least one line in each loop is wrong. Correct it, and run this again.
+
+      """
+
+    expect run_command("", input: input) == CommandResult { exit_code: 1, stdout }
+  })
+}
+
+test "of three dates that don't overlap, only the outer two are quoted" with scenarios {
+  with_tool(() => {
+    input = """
+      picture fair
+      fair dated 1850
+      fair dated 1905
+      fair dated 1805
+      event bridge
+      bridge dated 1880
+      """
+
+    stdout = """
+      The clues contradict each other, so no order is possible.
+
+      Loop: fair -> fair
+        fair is before fair, since its dates don't overlap
+          line 4: fair dated 1805
+          line 3: fair dated 1905
+
+      At least one line in each loop is wrong. Correct it, and run this again.
+
+      """
+
+    expect run_command("", input: input) == CommandResult { exit_code: 1, stdout }
+  })
+}
+
+test "equally short loops come in the order listed, with pictures before events" with scenarios {
+  with_tool(() => {
+    input = """
+      event fire
+      event flood
+      picture quay
+      picture mill
+      picture ruin
+      flood before fire
+      fire before flood
+      ruin before mill
+      mill before ruin
+      fire before quay
+      fire after quay
+      """
+
+    stdout = """
+      The clues contradict each other, so no order is possible.
+
+      Loop: quay -> fire -> quay
+        quay is before fire
+          line 11: fire after quay
+        fire is before quay
+          line 10: fire before quay
+
+      Loop: mill -> ruin -> mill
+        mill is before ruin
+          line 9: mill before ruin
+        ruin is before mill
+          line 8: ruin before mill
+
+      Loop: fire -> flood -> fire
+        fire is before flood
+          line 7: fire before flood
+        flood is before fire
+          line 6: flood before fire
+
+      At least one line in each loop is wrong. Correct it, and run this again.
+
+      """
+
+    expect run_command("", input: input) == CommandResult { exit_code: 1, stdout }
+  })
+}
+
+test "positions are sorted by both ends, shares round to even, and the first best pair is asked"
+    with scenarios {
+  with_tool(() => {
+    input = """
+      picture a
+      picture b
+      picture c
+      picture d
+      picture e
+      a before b
+      c before b
+      c before d
+      e before d
+      """
+
+    stdout = """
+      5 pictures, 4 clues, 16 orders possible.
+
+      Possible positions, where 1 is the earliest
+        c  1 to 3  ###..
+        a  1 to 4  ####.
+        e  1 to 4  ####.
+        b  3 to 5  ..###
+        d  3 to 5  ..###
+
+      Orders on each side of each pair
+        A  B  A earlier  share  B earlier  share  verdict
+        a  b         16   100%          0     0%  a is definitely earlier
+        a  c          7  43.8%          9  56.2%  open
+        a  d         14  87.5%          2  12.5%  open
+        a  e          8  50.0%          8  50.0%  open
+        b  c          0     0%         16   100%  c is definitely earlier
+        b  d          8  50.0%          8  50.0%  open
+        b  e          2  12.5%         14  87.5%  open
+        c  d         16   100%          0     0%  c is definitely earlier
+        c  e          9  56.2%          7  43.8%  open
+        d  e          0     0%         16   100%  e is definitely earlier
+
+      Research next: was a taken before e?
+        Yes would leave 8 orders (50.0%).
+        No would leave 8 orders (50.0%).
+        1 other pair would be just as useful.
+
+      """
+
+    expect run_command("", input: input) == CommandResult { exit_code: 0, stdout }
+  })
+}
+
+test "a name is printed as it's listed, and a line as it's written, however lines end"
+    with scenarios {
+  with_tool(() => {
+    input = "\u{feff}PICTURE Sráid: Main Street\r\n# checked\revent cé\u{2028}"
+      + "CÉ dated feb 1904\u{c}SRA\u{301}ID AFTER cé\n"
+    stdout = "Sráid dated February 1904 or later: Main Street\n  no earlier, because\n"
+      + "    line 4: CÉ dated feb 1904\n    line 5: SRA\u{301}ID AFTER cé\n"
+    expect run_command("--dates", input: input) == CommandResult { exit_code: 0, stdout }
+  })
+}
+
+test "a hidden character at the end of a name is spelled out" with scenarios {
+  with_tool(() => {
+    expect run_command("", input: "picture quay\npicture mill\nmill before quay\u{200b}\n")
+      == refusal("photo-order: line 3: 'quay<U+200B>' has a hidden character, so type it again\n")
+  })
+}
+
 test "a reader that goes away ends the tool with 141" with scenarios {
   with_tool(() => {
     process = start_command("clues")
