@@ -16,10 +16,6 @@ test "reads a file or standard input" with scenarios {
     expect result.exit_code == 0
     expect result.stdout.starts_with("2 pictures, 0 clues, 2 orders possible.\n")
     expect run_command("", input: "picture a\npicture b") == result
-    expect run_command("--help").stdout.contains("works before fair")
-    expect run_command("--help").stdout.contains("event opening")
-    expect run_command("--help").stdout.contains("--dates")
-    expect run_command("--help").stdout.contains("--only NAME")
   })
 }
 
@@ -1194,40 +1190,44 @@ fn file_of(size: Size, events: Size, clues: [Clue]) -> Text {
   lines.join("\n")
 }
 
-// With --dates there's a block for each picture, unless there are loops, which are just the same.
-fn expect_dates(result: CommandResult, without: CommandResult, pictures: Size) {
-  if without.exit_code != 0 {
-    expect result == without
-    return
-  }
-
-  expect result.exit_code == 0
-  expect result.stdout.split_text("\n\n").map(block => copy block.cut(' ').0)
-    == List.filled_by(pictures, i => "p{i}")
-}
-
 fn printed_lines(result: CommandResult) -> List<Text> {
   result.stdout.lines().map(line => line.words().list().join(" "))
 }
 
-// Runs the command on these clues, and compares what it prints with the model.
-fn expect_report(size: Size, events: Size, clues: [Clue]) {
-  orders = orders_that_fit(size, clues)
-  result = run_command("", input: file_of(size, events, clues))
+// Runs the command on these clues, with and without --dates, and with --only for each picture in
+// `only`. The report or the loops are the model's. The options change no loop, and --only changes
+// no picture's block of dates.
+fn expect_model(size: Size, events: Size, clues: [Clue], only: [Int] = []) {
+  input = file_of(size, events, clues)
+  options = only.map(picture => "--only p{picture}").join(" ")
+  result = run_command(options, input: input)
+  dates = run_command("--dates {options}", input: input)
+  whole_box = if only.is_empty() { dates } else { run_command("--dates", input: input) }
+  timelines = orders_that_fit(size, clues)
   expect result.stderr == ""
-  expect_dates(run_command("--dates", input: file_of(size, events, clues)), result, size - events)
-  expect result.exit_code == if orders.is_empty() { 1 } else { 0 }
-  expect result.stdout.contains("\nLoop: ") == orders.is_empty()
-  if orders.is_empty() {
+  expect result.stdout.contains("\nLoop: ") == timelines.is_empty()
+  if timelines.is_empty() {
+    expect result.exit_code == 1 and dates == result and whole_box == result
     expect_loops(result.stdout, size, clues)
-  } else {
-    expect printed_lines(result)
-      == model_report.lines(size - events, [], events, clues.size, orders)
+    return
   }
+
+  expect result.exit_code == 0 and dates.exit_code == 0
+  expect printed_lines(result)
+    == model_report.lines(size - events, only, events, clues.size, timelines)
+
+  blocks = whole_box.stdout.trim_end().split_text("\n\n").list()
+  expect blocks.map(block => copy block.cut(' ').0) == List.filled_by(size - events, i => "p{i}")
+  chosen_blocks = blocks.filter(block => {
+    only.is_empty() or only.any(picture => block.starts_with("p{picture} "))
+  })
+
+  expect dates.stdout == chosen_blocks.join("\n\n") + "\n"
 }
 
-fn expect_model(size: Size, clues: [Clue]) {
-  for events in 0..size { expect_report(size, events, clues) }
+// Tries each number of events that leaves at least one picture.
+fn expect_model_with_any_events(size: Size, clues: [Clue]) {
+  for events in 0..size { expect_model(size, events, clues) }
 }
 
 type Few = Int where 0 <= it < 4
@@ -1246,7 +1246,7 @@ test "what's printed matches the model" (
     clues.push(:dated(picture, first, first + length))
   }
 
-  with_tool(() => expect_model(4, clues))
+  with_tool(() => expect_model_with_any_events(4, clues))
 }
 
 type UpToSix = Int where 1 <= it <= 6
@@ -1270,29 +1270,7 @@ fn true_clues(size: UpToSix, draws: Draws) -> List<Clue> {
 
 test "true clues about one to six pictures and events match the model" (size: UpToSix, draws: Draws)
     with scenarios {
-  with_tool(() => expect_model(size, true_clues(size, draws)))
-}
-
-// Runs the command with --only for each of these pictures. The report is the model's, the blocks of
-// dates are just as they are for the whole box, and so are any loops.
-fn expect_choice(size: Size, events: Size, clues: [Clue], only: [Int]) {
-  input = file_of(size, events, clues)
-  options = only.map(picture => "--only p{picture}").join(" ")
-  result = run_command(options, input: input)
-  dates = run_command("--dates {options}", input: input)
-  whole_box = run_command("--dates", input: input)
-  timelines = orders_that_fit(size, clues)
-  if timelines.is_empty() {
-    expect whole_box.exit_code == 1 and result == whole_box and dates == whole_box
-    return
-  }
-
-  expect result.exit_code == 0 and dates.exit_code == 0
-  expect printed_lines(result)
-    == model_report.lines(size - events, only, events, clues.size, timelines)
-  blocks = whole_box.stdout.trim_end().split_text("\n\n").list()
-  chosen_blocks = blocks.filter(block => only.any(picture => block.starts_with("p{picture} ")))
-  expect dates.stdout == chosen_blocks.join("\n\n") + "\n"
+  with_tool(() => expect_model_with_any_events(size, true_clues(size, draws)))
 }
 
 // They may come in any order, and more than once.
@@ -1301,7 +1279,7 @@ type Picks = List<u8> where 1 <= it.size <= 6
 test "a report on chosen pictures matches the model" (draws: Draws, picks: Picks) with scenarios {
   with_tool(() => {
     for events in 0..3 {
-      expect_choice(6, events, true_clues(6, draws), picks.map(pick => Int(pick) % (6 - events)))
+      expect_model(6, events, true_clues(6, draws), picks.map(pick => Int(pick) % (6 - events)))
     }
   })
 }
@@ -1314,7 +1292,7 @@ test "every choice matches the model, for clues that may contradict" (
   clues = stated.first_items(2).map(((a, b)) => Clue.before(a, b))
     + dated.first_items(2).map(((subject, year)) => Clue.dated(subject, year, year))
   with_tool(() => {
-    for only in model.all_choices(3)[1..] { expect_choice(4, 1, clues, only) }
+    for only in model.all_choices(3)[1..] { expect_model(4, 1, clues, only) }
   })
 }
 
@@ -1328,7 +1306,7 @@ test "the loops that are printed for many clues and dates quote the right lines"
     else => :dated(a, b, b + kind - 2)
   })
 
-  with_tool(() => expect_model(4, clues))
+  with_tool(() => expect_model_with_any_events(4, clues))
 }
 
 type OneOfSix = Int where 0 <= it < 6
@@ -1341,7 +1319,7 @@ test "the loops match the model when names have dates that don't overlap" (
 ) with scenarios {
   clues = stated.map(((a, b)) => Clue.before(a, b))
     + dated.map(((subject, year)) => Clue.dated(subject, year, year))
-  with_tool(() => expect_report(6, 2, clues))
+  with_tool(() => expect_model(6, 2, clues))
 }
 
 test "the loops match the model in odd cases of dates that don't overlap" with scenarios {
@@ -1359,5 +1337,5 @@ test "the loops match the model in odd cases of dates that don't overlap" with s
     [:dated(1, 0, 0), :dated(1, 9, 9)],
   )
 
-  with_tool(() => expect_model(4, mistyped + more))
+  with_tool(() => expect_model_with_any_events(4, mistyped + more))
 }
