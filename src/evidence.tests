@@ -1,5 +1,6 @@
 import ./model
 import ./orders
+import ./samples { OneOfFour }
 
 fn line(line_number: Int) -> Source { Source { line_number, text: "" } }
 
@@ -34,11 +35,9 @@ fn expect_counts(evidence: Evidence, chosen: Chosen, expected: [List<Int>]) {
   }
 }
 
-type Few = Int where 0 <= it < 4
-
 test "an order counts exactly when the rest can be fitted in, with days that fit every clue" (
-  stated: List<(Few, Few)>,
-  dated: List<(Few, Few, Few)>,
+  stated: List<(OneOfFour, OneOfFour)>,
+  dated: List<(OneOfFour, OneOfFour, OneOfFour)>,
 ) {
   // More clues than these nearly always contradict each other.
   pairs = stated.first_items(2).map(((a, b)) => (Int(a), Int(b)))
@@ -51,7 +50,7 @@ test "an order counts exactly when the rest can be fitted in, with days that fit
   for size in 1..=4 {
     evidence = Evidence { pictures: labels(size), events: labels(4 - size), sequences, datings }
     expect evidence.is_contradictory() == timelines.is_empty()
-    expect_counts(evidence, evidence.all_pictures(), model.without_events(timelines, size))
+    expect evidence.all_pictures() == model.numbers_below(size)
     for chosen in model.all_choices(size) {
       expect_counts(evidence, chosen, model.orders_among(timelines, chosen))
     }

@@ -1,11 +1,6 @@
 import ./model
-import ./orders
-
-fn tally_of(size: orders.PictureCount, pairs: [(Int, Int)]) -> Tally {
-  var constraints = orders.Constraints.new(size)
-  for (earlier, later) in pairs { constraints.add(earlier, later) }
-  orders.count(constraints)
-}
+import ./orders { tally_of }
+import ./samples { OneOfFive }
 
 test "a pair may be settled by way of a third picture" {
   tally = tally_of(4, [(0, 1), (1, 2)])
@@ -25,11 +20,8 @@ test "there's nothing to ask when one order fits" {
   expect best_questions(tally_of(1, [])).is_empty()
 }
 
-type OneOfFive = Int where 0 <= it < 5
-
 test "the findings match the model" (drawn: List<(OneOfFive, OneOfFive)>) {
-  truth = [3, 0, 4, 2, 1]
-  pairs = drawn.filter(((a, b)) => a != b).map(((a, b)) => (truth[min(a, b)], truth[max(a, b)]))
+  pairs = drawn.filter_map(pair => samples.agreeing_with([3, 0, 4, 2, 1], pair))
   tally = tally_of(5, pairs)
   listed = model.consistent_orders(5, pairs)
 

@@ -1,5 +1,6 @@
 import ./clue_file
 import ./model
+import ./samples { OneOfFive }
 
 fn loops_in(size: Size, pairs: [(Int, Int)]) -> List<List<(Int, Int)>> {
   pictures = List.filled_by(size, i => "picture {i}\n").join("")
@@ -34,8 +35,6 @@ fn expect_model(size: Size, pairs: [(Int, Int)]) {
   expect not model.consistent_orders(size, unshown).is_empty()
 }
 
-type OneOfFive = Int where 0 <= it < 5
-
 test "the loops are made of real clues, and no contradiction is left beside them" (
   pairs: List<(OneOfFive, OneOfFive)>,
 ) {
@@ -43,10 +42,7 @@ test "the loops are made of real clues, and no contradiction is left beside them
 }
 
 test "every set of clues on three pictures has a loop exactly when no order fits" {
-  pairs = List.filled_by(9, i => (i / 3, i % 3))
-  for chosen in 0..512 {
-    expect_model(3, pairs.filter(((a, b)) => (chosen >> (3 * a + b)) & 1 == 1))
-  }
+  for pairs in samples.all_pair_sets_on_three() { expect_model(3, pairs) }
 }
 
 test "the check on clashing dates refuses just the loops that quote both again" {

@@ -3,6 +3,7 @@ import server/scenarios { CommandResult, run_command, start_command, write_file 
 import ./model
 import ./model_loops { Clue, Step }
 import ./model_report
+import ./samples { OneOfFour, OneOfSix }
 
 fn with_tool(scene: fn()) {
   scenarios.run(main, autostart: false, files: [("clues", "picture a\npicture b\n")], scene)
@@ -1230,11 +1231,9 @@ fn expect_model_with_any_events(size: Size, clues: [Clue]) {
   for events in 0..size { expect_model(size, events, clues) }
 }
 
-type Few = Int where 0 <= it < 4
-
 test "what's printed matches the model" (
-  stated: List<(Few, Few, Bool)>,
-  dated: List<(Few, Few, Few)>,
+  stated: List<(OneOfFour, OneOfFour, Bool)>,
+  dated: List<(OneOfFour, OneOfFour, OneOfFour)>,
 ) with scenarios {
   // More clues than these nearly always contradict each other.
   var clues = List<Clue>()
@@ -1250,7 +1249,7 @@ test "what's printed matches the model" (
 }
 
 type UpToSix = Int where 1 <= it <= 6
-type Draws = List<(u8, u8, Few)> where it.size <= 8
+type Draws = List<(u8, u8, OneOfFour)> where it.size <= 8
 
 fn true_clues(size: UpToSix, draws: Draws) -> List<Clue> {
   // The pictures were really taken in this order, one a year.
@@ -1285,8 +1284,8 @@ test "a report on chosen pictures matches the model" (draws: Draws, picks: Picks
 }
 
 test "every choice matches the model, for clues that may contradict" (
-  stated: List<(Few, Few)>,
-  dated: List<(Few, Few)>,
+  stated: List<(OneOfFour, OneOfFour)>,
+  dated: List<(OneOfFour, OneOfFour)>,
 ) with scenarios {
   // More clues than these nearly always contradict each other.
   clues = stated.first_items(2).map(((a, b)) => Clue.before(a, b))
@@ -1296,7 +1295,7 @@ test "every choice matches the model, for clues that may contradict" (
   })
 }
 
-type ManyClues = List<(Few, Few, Few)> where 4 <= it.size <= 16
+type ManyClues = List<(OneOfFour, OneOfFour, OneOfFour)> where 4 <= it.size <= 16
 
 test "the loops that are printed for many clues and dates quote the right lines" (draws: ManyClues)
     with scenarios {
@@ -1309,7 +1308,6 @@ test "the loops that are printed for many clues and dates quote the right lines"
   with_tool(() => expect_model_with_any_events(4, clues))
 }
 
-type OneOfSix = Int where 0 <= it < 6
 type SomeSequences = List<(OneOfSix, OneOfSix)> where it.size <= 10
 type ManyYears = List<(OneOfSix, OneOfSix)> where 4 <= it.size <= 10
 

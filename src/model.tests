@@ -1,5 +1,7 @@
 // A slow, obvious model for the tests: it lists every order. It calls none of the program's code.
 
+pub fn numbers_below(size: Size) -> List<Int> { List.filled_by(size, number => Int(number)) }
+
 // Every order of the pictures 0 up to `size`.
 pub fn all_orders(size: Int) -> List<List<Int>> {
   var orders: List<List<Int>> = [[]]
@@ -24,12 +26,6 @@ pub fn is_before(order: [Int], a: Int, b: Int) -> Bool { position(order, a) < po
 // The orders that put the first of each pair before the second.
 pub fn consistent_orders(size: Int, pairs: [(Int, Int)]) -> List<List<Int>> {
   all_orders(size).filter(order => pairs.all(((a, b)) => is_before(order, a, b)))
-}
-
-// The different orders of the pictures that these timelines have, sorted. The events are numbered
-// from `pictures` up.
-pub fn without_events(timelines: [List<Int>], pictures: Int) -> List<List<Int>> {
-  Set.of(timelines.map(timeline => timeline.filter(each => each < pictures))).keys().sorted()
 }
 
 // The different orders that these timelines have the chosen in, sorted. Each of the chosen is

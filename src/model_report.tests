@@ -84,7 +84,7 @@ pub fn lines(
   clues: Int,
   timelines: [List<Int>],
 ) -> List<Text> {
-  shown = List.filled_by(size, i => Int(i)).filter(i => only.is_empty() or only.has(i))
+  shown = model.numbers_below(size).filter(i => only.is_empty() or only.has(i))
   orders = Set.of(timelines.map(timeline => timeline.filter(each => shown.has(each)))).keys()
   total = orders.size
   pairs = splits(shown, orders)

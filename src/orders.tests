@@ -1,6 +1,7 @@
 import ./model
+import ./samples { OneOfSix }
 
-fn tally_of(size: PictureCount, pairs: [(Int, Int)]) -> Tally {
+pub fn tally_of(size: PictureCount, pairs: [(Int, Int)]) -> Tally {
   var constraints = Constraints.new(size)
   for (earlier, later) in pairs { constraints.add(earlier, later) }
   count(constraints)
@@ -32,19 +33,11 @@ test "a zigzag of 12 pictures has the 12th Euler number of orders" {
 }
 
 test "every set of constraints on three pictures matches the model" {
-  pairs = List.filled_by(9, i => (i / 3, i % 3))
-  for chosen in 0..512 {
-    expect_model(3, pairs.filter(((a, b)) => (chosen >> (3 * a + b)) & 1 == 1))
-  }
+  for pairs in samples.all_pair_sets_on_three() { expect_model(3, pairs) }
 }
 
-type OneOfSix = Int where 0 <= it < 6
-
-// Most random constraints contradict each other, so these are turned to agree with one order.
-test "constraints on six pictures match the model" (pairs: List<(OneOfSix, OneOfSix)>) {
-  truth = [4, 1, 5, 0, 3, 2]
-  distinct = pairs.filter(((a, b)) => a != b)
-  expect_model(6, distinct.map(((a, b)) => (truth[min(a, b)], truth[max(a, b)])))
+test "constraints on six pictures match the model" (drawn: List<(OneOfSix, OneOfSix)>) {
+  expect_model(6, drawn.filter_map(pair => samples.agreeing_with([4, 1, 5, 0, 3, 2], pair)))
 }
 
 type OneOfTwelve = Int where 0 <= it < 12

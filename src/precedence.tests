@@ -1,4 +1,5 @@
 import ./model
+import ./samples { OneOfSix }
 
 fn precedence_of(size: Size, pairs: [(Int, Int)]) -> Precedence {
   var precedence = Precedence.new(size)
@@ -30,7 +31,7 @@ fn expect_model(size: Size, kept: Size, pairs: [(Int, Int)]) {
   expect precedence.has_loop() == timelines.is_empty()
 
   orders = precedence.among_first(kept).map(left => model.consistent_orders(kept, left.pairs()))
-  expect (orders else []).sorted() == model.without_events(timelines, kept)
+  expect (orders else []).sorted() == model.orders_among(timelines, model.numbers_below(kept))
 
   for chosen in model.all_choices(size).filter(chosen => chosen.size == kept) {
     found = precedence.among(chosen).map(left => model.consistent_orders(kept, left.pairs()))
@@ -39,18 +40,10 @@ fn expect_model(size: Size, kept: Size, pairs: [(Int, Int)]) {
 }
 
 test "every set of demands on three matches the model, however many are kept" {
-  pairs = List.filled_by(9, i => (i / 3, i % 3))
   kept = each(0..=3)
-  for chosen in 0..512 {
-    expect_model(3, kept, pairs.filter(((a, b)) => (chosen >> (3 * a + b)) & 1 == 1))
-  }
+  for pairs in samples.all_pair_sets_on_three() { expect_model(3, kept, pairs) }
 }
 
-type OneOfSix = Int where 0 <= it < 6
-
-// Most random demands contradict each other, so these are turned to agree with one order.
-test "demands on six match the model" (kept: OneOfSix, pairs: List<(OneOfSix, OneOfSix)>) {
-  truth = [4, 1, 5, 0, 3, 2]
-  distinct = pairs.filter(((a, b)) => a != b)
-  expect_model(6, kept, distinct.map(((a, b)) => (truth[min(a, b)], truth[max(a, b)])))
+test "demands on six match the model" (kept: OneOfSix, drawn: List<(OneOfSix, OneOfSix)>) {
+  expect_model(6, kept, drawn.filter_map(pair => samples.agreeing_with([4, 1, 5, 0, 3, 2], pair)))
 }

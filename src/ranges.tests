@@ -1,5 +1,6 @@
 import ./clue_file
 import ./evidence { Label }
+import ./samples { OneOfFour }
 
 fn line_numbers(bound: Bound?) -> List<Int> {
   (bound else return []).lines().map(line => line.line_number)
@@ -102,8 +103,7 @@ fn evidence_of(pictures: Size, clues: [Clue]) -> Evidence {
   Evidence { pictures: labels[..pictures], events: labels[pictures..], sequences, datings }
 }
 
-type Few = Int where 0 <= it < 4
-type Draws = List<(Few, Few, Few)> where 4 <= it.size <= 12
+type Draws = List<(OneOfFour, OneOfFour, OneOfFour)> where 4 <= it.size <= 12
 
 test "the ranges and their reasons match the model" (draws: Draws) {
   // The clues are all true of this order, and of these days.

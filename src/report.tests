@@ -81,7 +81,7 @@ test "the file's text can't control the terminal" {
   expect not report_of(evidence).has('\u{1b}')
 }
 
-fn loops_in(file: Str) -> Text {
+fn loops_report_on(file: Str) -> Text {
   evidence = clue_file.parse(file)
   of_loops(evidence, loops.find(evidence))
 }
@@ -100,7 +100,7 @@ test "each step of a loop quotes the lines behind it" {
     mill dated May 1900
     """
 
-  expect loops_in(file) == """
+  expect loops_report_on(file) == """
     The clues contradict each other, so no order is possible.
 
     Loop: mill -> mill
