@@ -1,7 +1,8 @@
 // These tests run the real main on a simulated machine.
 import server/scenarios { CommandResult, run_command, start_command, write_file }
 import ./model
-import ./model_loops { Clue, Step }
+import ./model_clues { Clue, file_of, orders_that_fit }
+import ./model_loops { Step }
 import ./model_report
 import ./samples { OneOfFour, OneOfSix }
 
@@ -1098,27 +1099,6 @@ test "a reader that goes away ends the tool with 141" with scenarios {
   })
 }
 
-fn Clue.line(self) -> Text {
-  match self {
-    :before(a, b) => "p{a} before p{b}"
-    :after(a, b) => "p{a} after p{b}"
-    :dated(subject, first, last) => "p{subject} dated {1900 + first} to {1900 + last}"
-  }
-}
-
-fn orders_that_fit(size: Size, clues: [Clue]) -> List<List<Int>> {
-  var pairs = List<(Int, Int)>(), spans = List<(Int, Int, Int)>()
-  for clue in clues {
-    match clue {
-      :before(a, b) => pairs.push((a, b))
-      :after(a, b) => pairs.push((b, a))
-      :dated(subject, first, last) => spans.push((subject, first, last))
-    }
-  }
-
-  model.consistent_orders(size, pairs).filter(order => model.can_be_dated(order, spans))
-}
-
 // The pair that these clues put in order by themselves, if they're one sequence or two dates.
 fn step_from(quoted: [Clue]) -> (Int, Int)? {
   match quoted {
@@ -1181,14 +1161,6 @@ fn expect_loops(output: Str, size: Size, clues: [Clue]) {
     unshown = (stated + kept).filter(step => not shown.has(step))
     expect not model.consistent_orders(size, unshown).is_empty()
   }
-}
-
-// The last few of the `size` names are events. They're listed first, which mustn't matter.
-fn file_of(size: Size, events: Size, clues: [Clue]) -> Text {
-  lines = List.filled_by(events, i => "event p{size - events + i}")
-    + List.filled_by(size - events, i => "picture p{i}")
-    + clues.map(clue => clue.line())
-  lines.join("\n")
 }
 
 fn printed_lines(result: CommandResult) -> List<Text> {

@@ -1,10 +1,7 @@
 // A slow, obvious model of which loops are shown: it lists every loop in the clues, and goes
 // through them from the shortest. It calls none of the program's code.
 import ./model
-
-// A clue about pictures and events that are called p0, p1 and so on. Its years are counted from
-// 1900.
-pub type Clue = before(Int, Int) | after(Int, Int) | dated(subject: Int, first: Int, last: Int)
+import ./model_clues { Clue }
 
 // `quoted` holds places in the list of clues.
 pub data Step { earlier: Int, later: Int, quoted: List<Int> }
