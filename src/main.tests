@@ -1,9 +1,7 @@
 // These tests run the real main on a simulated machine.
-import server/scenarios { CommandResult, run_command, start_command, write_file }
-import ./model
-import ./model_clues { Clue, file_of, orders_that_fit }
-import ./model_loops { Step }
-import ./model_report
+import server/scenarios { CommandResult, run_command, start_command }
+import ./command/models { expect_model, expect_model_with_any_events }
+import ./model_clues { Clue }
 import ./samples { OneOfFour, OneOfSix }
 
 pub fn with_tool(scene: fn()) {
@@ -367,170 +365,6 @@ test "a reader that goes away ends the tool with 141" with scenarios {
     process = start_command("clues")
     process.close_output()
     expect process.wait_for_exit(1m) == 141
-  })
-}
-
-// The pair that these clues put in order by themselves, if they're one sequence or two dates.
-fn step_from(quoted: [Clue]) -> (Int, Int)? {
-  match quoted {
-    [:before(a, b)] => (a, b)
-    [:after(a, b)] => (b, a)
-    [:dated(a, _, last), :dated(b, first, _)] if last < first => (a, b)
-    else => none
-  }
-}
-
-// Reads a printed loop back, checks it against the clues, and returns its steps.
-fn checked_loop(printed: Str, size: Size, clues: [Clue]) -> List<Step> {
-  lines = printed.lines()
-  var headings = List<Text>(), places = List<List<Int>>()
-  for line in lines[1..] {
-    if line.strip_prefix("    line ") is some(quote) {
-      (number, text) = quote.cut_text(": ")
-      at = (number.to_int() else panic("a quote has a number")) - size - 1
-      expect (text else "") == clues[at].line()
-      places[places.size - 1].push(at)
-    } else {
-      headings.push(line.trim().cut(',').0)
-      places.push([])
-    }
-  }
-
-  quotes = places.map(quoted => quoted.map(at => clues[at]))
-  steps = quotes.map(quoted => step_from(quoted) else panic("these lines don't demand a step"))
-  expect headings == steps.map(((a, b)) => "p{a} is before p{b}")
-  expect lines[0] == "Loop: " + steps.map(((a, _)) => "p{a} -> ").join("") + "p{steps[0].0}"
-  expect steps.all(((a, _)) => steps[0].0 <= a)
-  for i, step in steps { expect step.1 == steps[(i + 1) % steps.size].0 }
-  expect orders_that_fit(size, quotes.flat_map(quoted => quoted)).is_empty()
-  List.filled_by(steps.size, i => Step {
-    earlier: steps[i].0,
-    later: steps[i].1,
-    quoted: places[i],
-  })
-}
-
-fn expect_loops(output: Str, size: Size, clues: [Clue]) {
-  paragraphs = output.split_text("\n\n").list()
-  loops = paragraphs[1..paragraphs.size - 1].map(printed => checked_loop(printed, size, clues))
-  expect loops == model_loops.shown(size, clues)
-
-  shown = loops.flat_map(steps => steps.map(step => (step.earlier, step.later)))
-  expect loops.map(steps => steps.size).is_sorted()
-  expect Set.of(shown).size == shown.size
-
-  // A name whose own dates were shown as a loop quotes one of them in each step by date from it,
-  // and the other in each step by date to it. Without either kind, no contradiction is left among
-  // the steps that aren't shown.
-  stated = clues.filter_map(clue => step_from([clue]))
-  by_date = clues.flat_map(one => clues.filter_map(other => step_from([one, other])))
-  mistyped = shown.filter(((a, b)) => a == b and not stated.has((a, b))).map(step => step.0)
-  for kept in [
-    by_date.filter(((a, _)) => not mistyped.has(a)),
-    by_date.filter(((_, b)) => not mistyped.has(b)),
-  ] {
-    unshown = (stated + kept).filter(step => not shown.has(step))
-    expect not model.consistent_orders(size, unshown).is_empty()
-  }
-}
-
-// Runs the command on these clues, with and without --dates, and with --only for each picture in
-// `only`. The report or the loops are the model's. The options change no loop, and --only changes
-// no picture's block of dates.
-fn expect_model(size: Size, events: Size, clues: [Clue], only: [Int] = []) {
-  input = file_of(size, events, clues)
-  options = only.map(picture => "--only p{picture}").join(" ")
-  result = run_command(options, input: input)
-  dates = run_command("--dates {options}", input: input)
-  whole_box = if only.is_empty() { dates } else { run_command("--dates", input: input) }
-  timelines = orders_that_fit(size, clues)
-  expect result.stderr == ""
-  expect result.stdout.contains("\nLoop: ") == timelines.is_empty()
-  if timelines.is_empty() {
-    expect result.exit_code == 1 and dates == result and whole_box == result
-    expect_loops(result.stdout, size, clues)
-    return
-  }
-
-  expect result.exit_code == 0 and dates.exit_code == 0
-  expect printed_lines(result)
-    == model_report.lines(size - events, only, events, clues.size, timelines)
-
-  blocks = whole_box.stdout.trim_end().split_text("\n\n").list()
-  expect blocks.map(block => copy block.cut(' ').0) == List.filled_by(size - events, i => "p{i}")
-  chosen_blocks = blocks.filter(block => {
-    only.is_empty() or only.any(picture => block.starts_with("p{picture} "))
-  })
-
-  expect dates.stdout == chosen_blocks.join("\n\n") + "\n"
-}
-
-// Tries each number of events that leaves at least one picture.
-fn expect_model_with_any_events(size: Size, clues: [Clue]) {
-  for events in 0..size { expect_model(size, events, clues) }
-}
-
-test "what's printed matches the model" (
-  stated: List<(OneOfFour, OneOfFour, Bool)>,
-  dated: List<(OneOfFour, OneOfFour, OneOfFour)>,
-) with scenarios {
-  // More clues than these nearly always contradict each other.
-  var clues = List<Clue>()
-  for (a, b, is_turned) in stated.first_items(3) {
-    clues.push(if is_turned { :after(b, a) } else { :before(a, b) })
-  }
-
-  for (picture, first, length) in dated.first_items(3) {
-    clues.push(:dated(picture, first, first + length))
-  }
-
-  with_tool(() => expect_model_with_any_events(4, clues))
-}
-
-type UpToSix = Int where 1 <= it <= 6
-type Draws = List<(u8, u8, OneOfFour)> where it.size <= 8
-
-fn true_clues(size: UpToSix, draws: Draws) -> List<Clue> {
-  // The pictures were really taken in this order, one a year.
-  truth = [4, 1, 5, 0, 3, 2].filter(picture => picture < size)
-  var clues = List<Clue>()
-  for (one, other, kind) in draws {
-    (i, j) = (min(Int(one) % size, Int(other) % size), max(Int(one) % size, Int(other) % size))
-    clues.push(match kind {
-      0 if i < j => :before(truth[i], truth[j])
-      1 if i < j => :after(truth[j], truth[i])
-      else => :dated(truth[(i + j) / 2], i, j)
-    })
-  }
-
-  clues
-}
-
-test "true clues about one to six pictures and events match the model" (size: UpToSix, draws: Draws)
-    with scenarios {
-  with_tool(() => expect_model_with_any_events(size, true_clues(size, draws)))
-}
-
-// They may come in any order, and more than once.
-type Picks = List<u8> where 1 <= it.size <= 6
-
-test "a report on chosen pictures matches the model" (draws: Draws, picks: Picks) with scenarios {
-  with_tool(() => {
-    for events in 0..3 {
-      expect_model(6, events, true_clues(6, draws), picks.map(pick => Int(pick) % (6 - events)))
-    }
-  })
-}
-
-test "every choice matches the model, for clues that may contradict" (
-  stated: List<(OneOfFour, OneOfFour)>,
-  dated: List<(OneOfFour, OneOfFour)>,
-) with scenarios {
-  // More clues than these nearly always contradict each other.
-  clues = stated.first_items(2).map(((a, b)) => Clue.before(a, b))
-    + dated.first_items(2).map(((subject, year)) => Clue.dated(subject, year, year))
-  with_tool(() => {
-    for only in model.all_choices(3)[1..] { expect_model(4, 1, clues, only) }
   })
 }
 
