@@ -123,7 +123,7 @@ fn parse_label(name: Str, note: Str?) -> Label {
   // No clue could begin with such a name.
   if name.starts_with("#") { fail Problem.name_starts_comment }
   if name.ends_with(":") { fail Problem.name_ends_in_colon }
-  Label { name, description: unicode.trim(note else "") }
+  Label { name, note: unicode.trim(note else "") }
 }
 
 fn parse_statement(text: Str) -> Statement {

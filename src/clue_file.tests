@@ -16,7 +16,7 @@ test "reads pictures, clues and dates, and keeps each clue's line" {
   )
 
   expect evidence.pictures
-    == [Label { name: "a", description: "Quay: low tide" }, Label { name: "b", description: "" }]
+    == [Label { name: "a", note: "Quay: low tide" }, Label { name: "b", note: "" }]
   expect evidence.sequences == [
     Sequence { earlier: 0, later: 1, source: Source { line_number: 4, text: "b AFTER a: why" } },
   ]
@@ -112,7 +112,7 @@ test "only a space after a colon sets the rest of a line aside" {
 test "a name may hold a colon anywhere but at its end" {
   name = each("1975:12", ":a", "a::b", "a:#", "é:é")
   expect parse("picture {name}: at 10:15: dawn").pictures
-    == [Label { name, description: "at 10:15: dawn" }]
+    == [Label { name, note: "at 10:15: dawn" }]
   expect pairs_in("picture a\npicture {name}:\n{name} before a\na before {name}:\u{3000}why")
     == [(1, 0), (0, 1)]
 
@@ -309,10 +309,8 @@ test "24 pictures are allowed, and a 25th isn't" {
 test "events are numbered after the pictures, wherever they're listed" {
   file =
     "EVENT fire: The mill burns\npicture a\na after Fire\nevent flood\npicture b\nflood before b"
-  expect parse(file).events == [
-    Label { name: "fire", description: "The mill burns" },
-    Label { name: "flood", description: "" },
-  ]
+  expect parse(file).events
+    == [Label { name: "fire", note: "The mill burns" }, Label { name: "flood", note: "" }]
   expect pairs_in(file) == [(2, 0), (3, 1)]
 }
 

@@ -8,7 +8,7 @@ pub const max_events = 100
 // A picture or an event. The pictures are numbered first, so a Picture is its own Subject.
 pub type Subject = Size
 
-pub data Label { name: Text, description: Text }
+pub data Label { name: Text, note: Text }
 
 // The line that a clue came from, as it was written.
 pub data Source { line_number: Int, text: Text }

@@ -5,7 +5,7 @@ import ./samples { OneOfFour }
 fn line(line_number: Int) -> Source { Source { line_number, text: "" } }
 
 fn labels(count: Size) -> List<Label> {
-  List.filled_by(count, i => Label { name: "p{i}", description: "" })
+  List.filled_by(count, i => Label { name: "p{i}", note: "" })
 }
 
 fn dating(subject: Subject, first: Int, last: Int, line_number: Int = 0) -> Dating {

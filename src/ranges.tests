@@ -99,7 +99,7 @@ fn evidence_of(pictures: Size, clues: [Clue]) -> Evidence {
     }
   }
 
-  labels = List.filled(subjects, Label { name: "", description: "" })
+  labels = List.filled(subjects, Label { name: "", note: "" })
   Evidence { pictures: labels[..pictures], events: labels[pictures..], sequences, datings }
 }
 

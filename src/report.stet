@@ -14,7 +14,7 @@ fn printable(text: Str) -> Text { printf.replace_control_chars(text.replace("\t"
 
 fn name(label: Label) -> Text { printable(label.name) }
 
-fn description(label: Label) -> Text { printable(label.description) }
+fn note(label: Label) -> Text { printable(label.note) }
 
 fn indented_table(rows: [List<Text>], alignments: [unicode.Align]) -> Text {
   unicode.format_table(rows, alignments).lines().map(line => "  {line.trim_end()}\n").join("")
@@ -56,7 +56,7 @@ fn position_table(labels: [Label], tally: Tally) -> Text {
       (first, last) = span(positions)
       range = if first == last { "{first + 1}" } else { "{first + 1} to {last + 1}" }
       strip = List.filled_by(tally.size, at => if positions.has(at) { "#" } else { "." }).join("")
-      [name(labels[picture]), range, strip, description(labels[picture])]
+      [name(labels[picture]), range, strip, note(labels[picture])]
     })
 
   "Possible positions, where 1 is the earliest\n" + indented_table(rows, [])
@@ -177,8 +177,8 @@ fn explain_bound(heading: Str, bound: Bound?) -> Text {
 
 fn explain_range(picture: Label, range: Range) -> Text {
   dates = if range.period().written() is some(written) { "dated {written}" } else { "is undated" }
-  note = description(picture)
-  "{name(picture)} {dates}{if note.is_empty() { "" } else { ": {note}" }}\n"
+  ending = if note(picture).is_empty() { "" } else { ": {note(picture)}" }
+  "{name(picture)} {dates}{ending}\n"
     + explain_bound("no earlier", range.first)
     + explain_bound("no later", range.last)
 }
