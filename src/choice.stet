@@ -1,6 +1,5 @@
 // Finds the pictures that were asked for by name.
-import ./clue_file { name_key }
-import ./evidence { Chosen, Evidence }
+import ./evidence { Chosen, Evidence, name_key }
 
 pub data Choice { pictures: Chosen, is_by_name: Bool }
 

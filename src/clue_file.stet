@@ -1,7 +1,7 @@
 // Reads the file that the volunteers write. Every line is blank, a comment, a picture, an event, a
 // clue or a mistake, and a file with any mistake gives no evidence at all.
 import unicode
-import ./evidence { Dating, Evidence, Label, Sequence, Source, Subject, max_events }
+import ./evidence { Dating, Evidence, Label, Sequence, Source, Subject, max_events, name_key }
 import ./orders { max_pictures }
 import ./periods { Period }
 
@@ -160,9 +160,6 @@ fn with_any_hint(problem: Problem, text: Str) -> Problem {
 
 // A line that isn't blank or a comment.
 data Line { statement: Statement, source: Source }
-
-// Two names match if their keys do. The kinds of space look alike, so they count as one.
-pub fn name_key(name: Str) -> Text { unicode.name_key(unicode.words(name).join(" ")) }
 
 spec fn is_called(labels: [Label], subject: Int, name: Str) -> Bool {
   0 <= subject < labels.size and name_key(labels[subject].name) == name_key(name)

@@ -1,4 +1,5 @@
 // The pictures, the events and the clues about them, and which each clue puts before which.
+import unicode
 import ./orders { Constraints, is_before, is_order, max_pictures }
 import ./periods { Period }
 import ./precedence { Precedence, Timeline, agree_on }
@@ -9,6 +10,9 @@ pub const max_events = 100
 pub type Subject = Size
 
 pub data Label { name: Text, note: Text }
+
+// Two names match if their keys do. The kinds of space look alike, so they count as one.
+pub fn name_key(name: Str) -> Text { unicode.name_key(unicode.words(name).join(" ")) }
 
 // The line that a clue came from, as it was written.
 pub data Source { line_number: Int, text: Text }
