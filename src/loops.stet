@@ -1,6 +1,7 @@
 // Explains why no order fits the clues.
-import graph { Graph }
-import ./evidence { Evidence, Link, Source, is_linked, one_for_each_pair }
+import hint
+import ./evidence { Evidence, Link, Source, Subject, is_linked, one_for_each_pair }
+import ./routes { Routes, Trip }
 
 // Links that lead from a picture or an event back to itself.
 pub data Loop { links: List<Link> }
@@ -29,58 +30,56 @@ pub fn show_clashing_dates_once(loops: [Loop]) -> Bool {
   })
 }
 
-// Every link by date to a subject quotes the same one of its dates, and so does every link by date
-// from it. Once those two have been shown as a loop, no other may both arrive and leave by date. So
-// arriving by date leads to a second node, numbered `size` higher, which only stated links leave.
-fn allowed_routes(size: Size, links: [Link], shown: [Loop]) -> Graph {
-  var is_split = List.filled(size, false)
+// The subjects whose own dates are one of these loops.
+fn clashing_subjects(shown: [Loop]) -> List<Subject> {
+  var subjects = List<Subject>()
   for found in shown {
-    if found.links is [only] and only.reason is :dated(_, _) { is_split[only.earlier] = true }
+    if found.links is [only] and only.reason is :dated(_, _) { subjects.push(only.earlier) }
   }
 
-  var edges = List<(Int, Int)>()
-  for link in links {
-    is_by_date = link.reason is :dated(_, _)
-    target = if is_by_date and is_split[link.later] { link.later + size } else { link.later }
-    edges.push((link.earlier, target))
-    if not is_by_date and is_split[link.earlier] { edges.push((link.earlier + size, target)) }
-  }
-
-  Graph.from_edges(2 * size, edges) else panic("links join subjects that exist")
+  subjects
 }
 
-// The shortest loop that may follow those shown, and of those the one with the lowest numbers. It
-// starts from its lowest number, which is its first-listed picture if it has any. It never has both
-// nodes of one subject, since the part from the second to the first would be a shorter loop.
-fn shortest_loop(size: Size, links: [Link], shown: [Loop]) -> Loop? {
-  claim if result is some(found) {
-    every link in found.links { links.has(link) }
-  }
-
+// The best trip from any subject. It starts from its lowest number, which is its first-listed
+// picture if it has any. It never comes to a subject twice, since the part in between, or else the
+// rest of it, would be a shorter trip.
+fn next_trip(allowed: Routes, shown: [Loop]) -> Trip? {
   // No loop that's left is shorter than the last one shown, or as short with a lower start. So the
   // search begins at that start, and ends at a loop of that size. That's much faster on dense
   // clues.
   (first, min_links) =
     shown.last().map(last => (last.links[0].earlier, last.links.size)) else (0, 1)
-  network = allowed_routes(size, links, shown)
-  var paths = List<List<Int>>()
-  for offset in 0..size {
-    subject = (first + offset) % size
-    for start in [subject, subject + size] {
-      nodes = network.shortest_path(start, end => end == start) else continue
-      paths.push(nodes.map(node => node % size))
-    }
-
-    if paths.any(path => path.size - 1 == min_links) { break }
+  var longer = List<Trip>()
+  for offset in 0..allowed.size {
+    trip = allowed.trip_from((first + offset) % allowed.size) else continue
+    if trip.size - 1 == min_links { return trip }
+    longer.push(trip)
   }
 
-  path = try paths.min_by(path => (path.size, path[..]))
-  steps = List.filled_by(path.size - 1, i => {
-    links.first_where(link => link.earlier == path[i] and link.later == path[i + 1])
-      else panic("each edge came from a link")
+  routes.best_of(longer)
+}
+
+fn loop_along(trip: Trip, links: [Link]) -> Loop {
+  claim every link in result.links { links.has(link) }
+
+  steps = List.filled_by(trip.size - 1, i => {
+    links.first_where(link => link.earlier == trip[i] and link.later == trip[i + 1])
+      else panic("a trip follows the links")
   })
 
   Loop { links: steps }
+}
+
+// The shortest loop that may follow those shown, and of those the one with the lowest numbers.
+fn shortest_loop(size: Size, links: [Link], shown: [Loop]) -> Loop? {
+  claim if result is some(found) {
+    every link in found.links { links.has(link) }
+  }
+
+  hint.no_inline()  // Inlined into `find`, this makes dense clues about 8% slower.
+
+  allowed = Routes.new(size, links, clashing_subjects(shown))
+  loop_along(try next_trip(allowed, shown), links)
 }
 
 // Returns loops that share no link, shortest first. One wrong clue can lie on millions of loops,
