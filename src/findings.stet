@@ -2,11 +2,10 @@
 part proofs/promises
 
 import ./evidence { Chosen, Evidence, constraints_mean_the_clues }
-import ./loops { Loop }
+import ./loops { Loop, Loops }
 import ./orders { Count, Picture, Tally, is_before }
 import ./precedence { Timeline, agree_on }
 
-pub type Loops = List<Loop> where it.size > 0, loops.show_clashing_dates_once(it)
 pub type Outcome = consistent(Tally) | contradictory(Loops)
 
 // The counts are of the chosen pictures, but a loop may be anywhere in the clues.

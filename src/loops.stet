@@ -15,18 +15,22 @@ pub spec fn Loop.is_backed_by(self, evidence: Evidence) -> Bool {
   }
 }
 
+// The loops that are shown for a contradiction. It isn't proved that `find` meets these two rules,
+// so they're checked on every run.
+pub type Loops = List<Loop> where it.size > 0, are_clashing_dates_quoted_once(it)
+
+// True if the two dates in a loop of one name are never both quoted by another of these loops.
+fn are_clashing_dates_quoted_once(loops: [Loop]) -> Bool {
+  loops.all(shown => {
+    [Link { reason: :dated(earlier, later), .. }] = shown.links else return true
+    loops.count(found => found.quotes(earlier) and found.quotes(later)) == 1
+  })
+}
+
 fn Loop.quotes(self, line: Source) -> Bool {
   @links.any(link => match link.reason {
     :stated(source) => source == line
     :dated(earlier, later) => earlier == line or later == line
-  })
-}
-
-// True if the two dates in a loop of one name are never both quoted by another of these loops.
-pub fn show_clashing_dates_once(loops: [Loop]) -> Bool {
-  loops.all(shown => {
-    [Link { reason: :dated(earlier, later), .. }] = shown.links else return true
-    loops.count(found => found.quotes(earlier) and found.quotes(later)) == 1
   })
 }
 

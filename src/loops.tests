@@ -52,8 +52,8 @@ test "the check on clashing dates refuses just the loops that quote both again" 
   alone = Loop { links: [a_a] }
   with_both = Loop { links: [a_b, b_a] }
   with_one = Loop { links: [a_b, b_c, c_a] }
-  expect not show_clashing_dates_once([alone, with_both])
-  expect not show_clashing_dates_once([with_both, alone])
-  expect show_clashing_dates_once([alone, with_one])
-  expect show_clashing_dates_once([with_both])
+  expect not are_clashing_dates_quoted_once([alone, with_both])
+  expect not are_clashing_dates_quoted_once([with_both, alone])
+  expect are_clashing_dates_quoted_once([alone, with_one])
+  expect are_clashing_dates_quoted_once([with_both])
 }
