@@ -226,30 +226,6 @@ proof fn precedence_means_the_clues(evidence: Evidence, precedence: Precedence, 
   }
 }
 
-fn as_constraints(among_pictures: Precedence) -> Constraints {
-  require among_pictures.size <= max_pictures
-  claim result.size == among_pictures.size
-  claim every a in 0..result.size {
-    every b in 0..result.size { result.demands(a, b) == among_pictures.demands(a, b) }
-  }
-
-  var constraints = Constraints.new(among_pictures.size)
-  for earlier in 0..among_pictures.size {
-    for later in 0..among_pictures.size {
-      invariant every a in 0..constraints.size {
-        every b in 0..constraints.size {
-          constraints.demands(a, b)
-            == ((a < earlier or a == earlier and b < later) and among_pictures.demands(a, b))
-        }
-      }
-
-      if among_pictures.demands(earlier, later) { constraints.add(earlier, later) }
-    }
-  }
-
-  constraints
-}
-
 // What the clues demand of the chosen pictures alone, or none if they contradict each other.
 pub fn Evidence.constraints(self, chosen: Chosen) -> Constraints? {
   proved require @has_all(chosen)
@@ -267,8 +243,8 @@ pub fn Evidence.constraints(self, chosen: Chosen) -> Constraints? {
 
   precedence = @precedence()
   proof precedence_means_the_clues(self, precedence, chosen)
-  among_pictures = try precedence.among(chosen)
-  as_constraints(among_pictures)
+  among_chosen = try precedence.among(chosen)
+  among_chosen.as_constraints()
 }
 
 pub fn Evidence.is_contradictory(self) -> Bool {

@@ -22,7 +22,9 @@ fn with_picture(set: PictureSet, picture: Picture) -> PictureSet { set | (u32(1)
 
 fn without(set: PictureSet, picture: Picture) -> PictureSet { set & ~(u32(1) << picture) }
 
-// Which pictures have to come before which. They're numbered from 0 up to `size`.
+// Which pictures have to come before which, in the form that's fast to count. They're numbered from
+// 0 up to `size`. Each one's predecessors are packed into one word, so that `can_lead` tests them
+// all at once. That leaves no room for the events, so the clues go through a Precedence first.
 pub type Constraints { pub readonly size: PictureCount, predecessors: [PictureSet; max_pictures] }
 
 pub spec fn Constraints.demands(self, earlier: Int, later: Int) -> Bool {

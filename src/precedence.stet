@@ -4,9 +4,11 @@
 // Pictures and events are just numbers here.
 part proofs/fitting, proofs/renumbering
 
-import ./orders { has_no_repeats, is_before, is_order }
+import ./orders { Constraints, has_no_repeats, is_before, is_order, max_pictures }
 
-// Which have to come before which.
+// Which have to come before which, in the form that they can be taken out of. It has room for all
+// of the pictures and events, where Constraints has room only for as many as can be counted. So the
+// clues go in here, and what's left among the chosen is packed into Constraints.
 pub type Precedence { pub readonly size: Size, is_earlier: List<List<Bool>> }
   claim @is_earlier.size == @size and every row in @is_earlier { row.size == @size }
 
@@ -192,4 +194,29 @@ pub fn Precedence.has_loop(self) -> Bool {
   }
 
   @among_first(0) is none
+}
+
+// The same demands, packed for counting.
+pub fn Precedence.as_constraints(self) -> Constraints {
+  require @size <= max_pictures
+  claim result.size == @size
+  claim every a in 0..result.size {
+    every b in 0..result.size { result.demands(a, b) == @demands(a, b) }
+  }
+
+  var constraints = Constraints.new(@size)
+  for earlier in 0..@size {
+    for later in 0..@size {
+      invariant every a in 0..constraints.size {
+        every b in 0..constraints.size {
+          constraints.demands(a, b)
+            == ((a < earlier or a == earlier and b < later) and @demands(a, b))
+        }
+      }
+
+      if @demands(earlier, later) { constraints.add(earlier, later) }
+    }
+  }
+
+  constraints
 }
