@@ -6,7 +6,7 @@ import ./precedence { Precedence, Timeline, agree_on }
 
 pub const max_events = 100
 
-// A picture or an event. The pictures are numbered first, so a Picture is its own Subject.
+// A picture or an event, by its number in the whole file. The pictures are numbered first.
 pub type Subject = Size
 
 pub data Label { name: Text, note: Text }
@@ -44,9 +44,9 @@ pub fn Evidence.label(self, subject: Subject) -> read Label {
   if subject < @pictures.size { @pictures[subject] } else { @events[subject - @pictures.size] }
 }
 
-// The pictures that a report is about, in the order listed. Orders and counts number each of them
-// by its place here.
-pub type Chosen = List<Int>
+// The pictures that a report is about, in the order listed. Orders and counts call each of them
+// by its place here, so `chosen[picture]` is the Subject for a Picture.
+pub type Chosen = List<Subject>
   where it.size <= max_pictures,
     every j in 0..it.size {
       every i in 0..j { it[i] < it[j] }
@@ -59,7 +59,7 @@ pub spec fn Evidence.has_all(self, chosen: [Int]) -> Bool {
 pub fn Evidence.all_pictures(self) -> Chosen {
   claim result == range_list(0, @pictures.size)
 
-  List.filled_by(@pictures.size, picture => Int(picture))
+  List.filled_by(@pictures.size, picture => Subject(picture))
 }
 
 pub type Reason = stated(Source) | dated(earlier: Source, later: Source)

@@ -52,7 +52,7 @@ test "an order counts exactly when the rest can be fitted in, with days that fit
     expect evidence.is_contradictory() == timelines.is_empty()
     expect evidence.all_pictures() == model.numbers_below(size)
     for chosen in model.all_choices(size) {
-      expect_counts(evidence, chosen, model.orders_among(timelines, chosen))
+      expect_counts(evidence, chosen.map(at => Subject(at)), model.orders_among(timelines, chosen))
     }
   }
 }

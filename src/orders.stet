@@ -8,6 +8,8 @@ part proofs/counting, proofs/listing
 pub const max_pictures = 24
 
 pub type PictureCount = Int where 0 <= it <= max_pictures
+
+// A picture's place among those that are counted. With --only, that isn't its number in the file.
 pub type Picture = Int where 0 <= it < max_pictures
 
 // A number of orders. With 21 pictures there can be too many for an Int.
