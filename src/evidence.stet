@@ -2,7 +2,7 @@
 import unicode
 import ./orders { Constraints, is_before, is_order, max_pictures }
 import ./periods { Period }
-import ./precedence { Precedence, Timeline, agree_on }
+import ./precedence { Ordering, Precedence, agree_on }
 
 pub const max_events = 100
 
@@ -104,13 +104,13 @@ pub spec fn Evidence.allows_timeline(self, timeline: [Int]) -> Bool {
 }
 
 pub spec fn Evidence.has_timeline(self) -> Bool {
-  any timeline: Timeline { @allows_timeline(timeline.order) }
+  any timeline: Ordering { @allows_timeline(timeline.order) }
 }
 
 // True if `order` has each chosen picture once, and the other pictures and the events can be fitted
 // into it.
 pub spec fn Evidence.allows(self, chosen: [Int], order: [Int]) -> Bool {
-  is_order(chosen.size, order) and any timeline: Timeline {
+  is_order(chosen.size, order) and any timeline: Ordering {
     @allows_timeline(timeline.order) and agree_on(chosen, order, timeline.order)
   }
 }
@@ -217,11 +217,11 @@ proof fn precedence_means_the_clues(evidence: Evidence, precedence: Precedence, 
     every b in 0..precedence.size { precedence.demands(a, b) == evidence.demands(a, b) }
   }
 
-  claim every timeline: Timeline {
+  claim every timeline: Ordering {
     evidence.allows_timeline(timeline.order) == precedence.allows(timeline.order)
   }
 
-  claim every given: Timeline {
+  claim every given: Ordering {
     evidence.allows(chosen, given.order) == precedence.allows_among(chosen, given.order)
   }
 }
@@ -232,13 +232,13 @@ pub fn Evidence.constraints(self, chosen: Chosen) -> Constraints? {
   claim never panics
   claim terminates
   claim if result is some(found) { found.size == chosen.size }
-  claim every given: Timeline {
+  claim every given: Ordering {
     @allows(chosen, given.order) == (result is some(found) and found.allows(given.order))
   }
 
   claim (result is not none) == @has_timeline()
   claim if result is some(found) {
-    any given: Timeline { found.allows(given.order) }
+    any given: Ordering { found.allows(given.order) }
   }
 
   precedence = @precedence()

@@ -4,7 +4,7 @@ part proofs/promises
 import ./evidence { Chosen, Evidence, constraints_mean_the_clues }
 import ./loops { Loop, Loops }
 import ./orders { Count, Picture, Tally, is_before }
-import ./precedence { Timeline, agree_on }
+import ./precedence { Ordering, agree_on }
 
 pub type Outcome = consistent(Tally) | contradictory(Loops)
 
@@ -22,7 +22,7 @@ pub fn outcome(evidence: Evidence, chosen: Chosen) -> Outcome {
 
   // allow(slow-guard): The loops are checked once in a run, which costs less than finding them.
   constraints = evidence.constraints(chosen) else return :contradictory(loops.find(evidence))
-  prove every given: Timeline {
+  prove every given: Ordering {
     if constraints.allows(given.order) { constraints.allowed_orders().size > 0 }
   } by {
     orders.each_allowed_order_is_listed_once(constraints, given.order)

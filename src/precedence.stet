@@ -12,8 +12,10 @@ import ./orders { Constraints, has_no_repeats, is_before, is_order, max_pictures
 pub type Precedence { pub readonly size: Size, is_earlier: List<List<Bool>> }
   claim @is_earlier.size == @size and every row in @is_earlier { row.size == @size }
 
-// An order of the pictures and the events together.
-pub spec data Timeline { order: List<Int> }
+// Any list of numbers, for a claim to range over. One that's called `timeline` stands for an order
+// of all the pictures and events, and one that's called `given` for an order of those that are kept
+// or chosen.
+pub spec data Ordering { order: List<Int> }
 
 // True if the two lists have those numbered below `size` in the same order.
 pub spec fn agree(size: Int, one: [Int], other: [Int]) -> Bool {
@@ -70,7 +72,7 @@ pub spec fn Precedence.allows(self, order: [Int]) -> Bool {
 
 // True if those numbered from `size` up can be fitted into this order of the rest.
 pub spec fn Precedence.can_complete(self, size: Int, order: [Int]) -> Bool {
-  any timeline: Timeline {
+  any timeline: Ordering {
     @allows(timeline.order) and agree(size, order, timeline.order)
   }
 }
@@ -98,23 +100,23 @@ pub fn Precedence.among_first(self, size: Size) -> Precedence? {
   claim if result is some(left) { left.size == size }
 
   // No order is lost: whatever met all of the demands meets those that are left.
-  claim every timeline: Timeline {
+  claim every timeline: Ordering {
     if has_no_repeats(timeline.order) and @is_obeyed_by(timeline.order) {
       result is some(left) and left.is_obeyed_by(timeline.order)
     }
   }
 
   // No order is gained: if one meets the demands that are left, the others can be fitted into it.
-  claim every timeline: Timeline {
-    if result is some(left) and left.allows(timeline.order) { @can_complete(size, timeline.order) }
+  claim every given: Ordering {
+    if result is some(left) and left.allows(given.order) { @can_complete(size, given.order) }
   }
 
   var kept = copy self
   while kept.size > size {
     decreases kept.size
 
-    invariant every timeline: Timeline {
-      if kept.can_complete(size, timeline.order) { @can_complete(size, timeline.order) }
+    invariant every given: Ordering {
+      if kept.can_complete(size, given.order) { @can_complete(size, given.order) }
     }
 
     rest = kept.without_last() else {
@@ -152,7 +154,7 @@ fn chosen_first(size: Size, chosen: [Int]) -> List<Int> {
 
 // True if `order` has each of the chosen once, and all the others can be fitted into it.
 pub spec fn Precedence.allows_among(self, chosen: [Int], order: [Int]) -> Bool {
-  is_order(chosen.size, order) and any timeline: Timeline {
+  is_order(chosen.size, order) and any timeline: Ordering {
     @allows(timeline.order) and agree_on(chosen, order, timeline.order)
   }
 }
@@ -164,14 +166,14 @@ pub fn Precedence.among(self, chosen: [Int]) -> Precedence? {
   claim if result is some(left) { left.size == chosen.size }
 
   // No order is lost, and none is gained.
-  claim every given: Timeline {
+  claim every given: Ordering {
     @allows_among(chosen, given.order) == (result is some(left) and left.allows(given.order))
   }
 
   claim if result is some(left) {
-    any given: Timeline { left.allows(given.order) }
+    any given: Ordering { left.allows(given.order) }
   } else {
-    every timeline: Timeline { not @allows(timeline.order) }
+    every timeline: Ordering { not @allows(timeline.order) }
   }
 
   numbers = chosen_first(@size, chosen)
@@ -186,11 +188,11 @@ pub fn Precedence.among(self, chosen: [Int]) -> Precedence? {
 // Whichever member of a loop is taken out last is by then before itself.
 pub fn Precedence.has_loop(self) -> Bool {
   claim if result {
-    every timeline: Timeline {
+    every timeline: Ordering {
       not (has_no_repeats(timeline.order) and @is_obeyed_by(timeline.order))
     }
   } else {
-    any timeline: Timeline { @allows(timeline.order) }
+    any timeline: Ordering { @allows(timeline.order) }
   }
 
   @among_first(0) is none

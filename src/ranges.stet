@@ -8,7 +8,7 @@ import time { DayNumber }
 import ./evidence { Dating, Evidence, Sequence, Source, Subject }
 import ./orders { has_no_repeats, is_before }
 import ./periods { Day, Period, open_end, open_start }
-import ./precedence { Timeline }
+import ./precedence { Ordering }
 
 // The two ends of a range.
 type End = first | last

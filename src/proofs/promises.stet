@@ -107,7 +107,7 @@ pub proof fn choosing_changes_no_verdict(
   require evidence.has_all(chosen), a < chosen.size, b < chosen.size
   claim if outcome(evidence, chosen) returns found {
     if found is :consistent(tally) {
-      is_definitely_earlier(tally, a, b) == every timeline: Timeline {
+      is_definitely_earlier(tally, a, b) == every timeline: Ordering {
         if evidence.allows_timeline(timeline.order) {
           is_before(timeline.order, chosen[a], chosen[b])
         }
@@ -122,7 +122,7 @@ pub proof fn choosing_changes_no_verdict(
     prove consistent_orders(evidence, chosen).has(order)
   }
 
-  prove every timeline: Timeline {
+  prove every timeline: Ordering {
     if evidence.allows_timeline(timeline.order) {
       any order in consistent_orders(evidence, chosen) { agree_on(chosen, order, timeline.order) }
     }
@@ -157,7 +157,7 @@ pub proof fn the_quoted_clues_allow_no_order(
   require every link in found.links { quoted.supports(link) }
   claim not quoted.allows(chosen, order)
 
-  prove every timeline: Timeline { not quoted.allows_timeline(timeline.order) } by {
+  prove every timeline: Ordering { not quoted.allows_timeline(timeline.order) } by {
     if orders.has_no_repeats(timeline.order) { each_loop_has_a_wrong_step(found, timeline.order) }
   }
 }

@@ -97,9 +97,9 @@ proof fn translated_is_allowed(
 proof fn renumbering_gains_no_order(whole: Precedence, renumbered: Precedence, numbers: [Int]) {
   require are_distinct(whole.size, numbers), every number in 0..whole.size { numbers.has(number) }
   require renumbered.is_renumbered_from(whole, numbers)
-  claim every given: Timeline {
+  claim every given: Ordering {
     if renumbered.allows(given.order) {
-      any timeline: Timeline {
+      any timeline: Ordering {
         whole.allows(timeline.order) and agree_on(numbers, given.order, timeline.order)
       }
     }
@@ -111,9 +111,9 @@ proof fn renumbering_gains_no_order(whole: Precedence, renumbered: Precedence, n
 proof fn renumbering_loses_no_order(whole: Precedence, renumbered: Precedence, numbers: [Int]) {
   require are_distinct(whole.size, numbers), every number in 0..whole.size { numbers.has(number) }
   require renumbered.is_renumbered_from(whole, numbers)
-  claim every timeline: Timeline {
+  claim every timeline: Ordering {
     if whole.allows(timeline.order) {
-      any given: Timeline {
+      any given: Ordering {
         renumbered.allows(given.order) and agree_on(numbers, given.order, timeline.order)
       }
     }
@@ -132,7 +132,7 @@ proof fn renumbering_keeps_the_chosen(
   require are_distinct(whole.size, numbers), every number in 0..whole.size { numbers.has(number) }
   require renumbered.is_renumbered_from(whole, numbers)
   require numbers.size >= chosen.size, every at, number in chosen { numbers[at] == number }
-  claim every given: Timeline {
+  claim every given: Ordering {
     whole.allows_among(chosen, given.order)
       == (is_order(chosen.size, given.order) and renumbered.can_complete(chosen.size, given.order))
   }

@@ -138,7 +138,7 @@ proof fn ends_never_cross(evidence: Evidence, first: Bound, last: Bound, subject
   require End.first.is_reason(first, evidence, subject), End.last.is_reason(last, evidence, subject)
   claim first.dating.period.first <= last.dating.period.last
 
-  prove every timeline: Timeline {
+  prove every timeline: Ordering {
     if evidence.allows_timeline(timeline.order) {
       first.dating.period.first <= last.dating.period.last
     }
