@@ -250,5 +250,7 @@ pub fn Evidence.constraints(self, chosen: Chosen) -> Constraints? {
 pub fn Evidence.is_contradictory(self) -> Bool {
   claim result == not @has_timeline()
 
+  // All that aren't chosen are taken out in turn, and the last of a loop to go is by then before
+  // itself. So with none chosen, every loop is found, and nothing is left to pack for counting.
   @constraints([]) is none
 }

@@ -11,6 +11,9 @@ import ./findings
 import ./ranges
 import ./report
 
+// The comment above Options, and those beside its fields, are the text that --help prints. So an
+// edit to them changes the program's output.
+
 // Counts the orders in which some photographs could have been taken, and finds the question
 // that would narrow them most. It reads FILE, or else standard input, with lines such as:
 //
@@ -42,7 +45,8 @@ fn complain(exit_code: u8, message: Str) -> u8 {
   io.report(exit_code, "photo-order: {system.unquoted_line(message)}")
 }
 
-fn print_report(exit_code: u8, text: Str) -> u8 {
+// Prints a report, the dates, the loops or the help. It returns `exit_code` unless they were lost.
+fn print_output(exit_code: u8, text: Str) -> u8 {
   io.with_stdout(add => add(text)) catch e {
     return complain(exit_lost_output, "the output is incomplete: {e}")
   }
@@ -51,15 +55,15 @@ fn print_report(exit_code: u8, text: Str) -> u8 {
 }
 
 fn main() -> u8 {
-  // Only print_report gives lost output its exit code. The two cli functions would print the help
+  // Only print_output gives lost output its exit code. The two cli functions would print the help
   // themselves, so they're never asked to.
-  claim never uses Stdout except [print_report, cli.read, cli.report]
+  claim never uses Stdout except [print_output, cli.read, cli.report]
   claim before cli.read(prints_help: prints) { not prints }
   claim before cli.report(stop) { stop.reason is not :help }
 
   options = cli.read<Options>("photo-order", prints_help: false) catch e {
     if e.reason is :help {
-      return print_report(0, e.help.map(line => "{line}\n").join(""))
+      return print_output(0, e.help.map(line => "{line}\n").join(""))
     }
 
     return cli.report(e)
@@ -91,11 +95,11 @@ fn main() -> u8 {
 
   // The dates need no counts. A contradiction goes on to be shown as usual, and needs none either.
   if options.dates and not evidence.is_contradictory() {
-    return print_report(0, report.of_dates(evidence, wanted.pictures, ranges.find(evidence)))
+    return print_output(0, report.of_dates(evidence, wanted.pictures, ranges.find(evidence)))
   }
 
   match findings.outcome(evidence, wanted.pictures) {
-    :consistent(tally) => print_report(0, report.of_orders(evidence, wanted, tally))
-    :contradictory(loops) => print_report(exit_contradiction, report.of_loops(evidence, loops))
+    :consistent(tally) => print_output(0, report.of_orders(evidence, wanted, tally))
+    :contradictory(loops) => print_output(exit_contradiction, report.of_loops(evidence, loops))
   }
 }
