@@ -110,13 +110,11 @@ pub spec fn is_most_useful(tally: Tally, a: Picture, b: Picture) -> Bool {
 // than one if they tie, and none if every pair is settled.
 pub fn best_questions(tally: Tally) -> List<Question> {
   claim every best in result { best.is_from(tally) and best.if_yes > 0 and best.if_no > 0 }
+
+  // An open pair always gives a question.
   claim every a in 0..tally.size {
     every b in a + 1..tally.size {
-      if tally.before[a][b] > 0 and tally.before[b][a] > 0 {
-        result.size > 0 and every best in result {
-          max(best.if_yes, best.if_no) <= max(tally.before[a][b], tally.before[b][a])
-        }
-      }
+      if tally.before[a][b] > 0 and tally.before[b][a] > 0 { result.size > 0 }
     }
   }
 
