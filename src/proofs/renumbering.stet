@@ -86,12 +86,6 @@ proof fn translated_is_allowed(
   } by {
     translated_moves_nothing(order, to, back, a, b)
   }
-
-  prove every x in 0..other.size {
-    every y in 0..other.size {
-      if other.demands(x, y) { is_before(moved, x, y) }
-    }
-  }
 }
 
 proof fn renumbering_gains_no_order(whole: Precedence, renumbered: Precedence, numbers: [Int]) {
