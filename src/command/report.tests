@@ -1,6 +1,36 @@
 // The report that the command prints when it's given no option.
-import server/scenarios { CommandResult, run_command }
+import server/scenarios { CommandResult, run_command, write_file }
 import ../main { with_tool }
+
+const first_example: [u8] = embed "../../examples/bridge.txt"
+
+test "the first example in README.md gives the report that's shown there" with scenarios {
+  with_tool(() => {
+    stdout = """
+      3 pictures, 1 event, 4 clues, 3 orders possible.
+
+      Possible positions, where 1 is the earliest
+        ferry  1 to 2  ##.  The ferry, no bridge
+        quay   1 to 3  ###  Turf boats
+        fair   2 to 3  .##  Fair day
+
+      Orders on each side of each pair
+        A      B     A earlier  share  B earlier  share  verdict
+        ferry  fair          3   100%          0     0%  ferry is definitely earlier
+        ferry  quay          2  66.7%          1  33.3%  open
+        fair   quay          1  33.3%          2  66.7%  open
+
+      Research next: was ferry taken before quay?
+        Yes would leave 2 orders (66.7%).
+        No would leave 1 order (33.3%).
+        1 other pair would be just as useful.
+
+      """
+
+    write_file("bridge.txt", first_example)
+    expect run_command("bridge.txt") == CommandResult { exit_code: 0, stdout }
+  })
+}
 
 test "positions are sorted by both ends, shares round to even, and the first best pair is asked"
     with scenarios {
