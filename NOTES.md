@@ -13,7 +13,7 @@ None.
 7. A picture's range holds exactly the days on which the clues allow it to have been taken, and the lines quoted for an end force that end by themselves.
 8. `--only` leaves out pictures, and never clues. Only the chosen pictures get a position, a pair, a question or a block of dates, but a clue about any other still orders and dates them.
 9. A contradiction or a mistake anywhere in the file gives the same output and exit code with `--dates` or `--only` as without, and no dates.
-10. Contradictory clues are shown as loops that share no step. Every loop in the clues is shown, unless it shares a step with one that is, or quotes both of two dates that were shown as a loop of one name. Such a loop is never shown.
+10. Contradictory clues are shown as loops. A loop is left out exactly when it shares a step with one that's shown, or quotes both of two dates that were already shown as a loop of one name.
     - The shortest come first. A loop starts from its first-listed picture, or else its first-listed event. Equally short loops come in the order that their names are listed, with pictures before events.
     - Each step quotes one clue, or one pair of dates, even if others say the same. So mending a loop can bring another to light.
     - If any two dates of one name don't overlap, the one that ends first and the one that starts last are shown as a loop of that name. Its other steps by date quote only those two, so a third date may come to light only once they're mended.

@@ -6,9 +6,9 @@ part proofs/fitting, proofs/renumbering
 
 import ./orders { Constraints, has_no_repeats, is_before, is_order, max_pictures }
 
-// Which have to come before which, in the form that they can be taken out of. It has room for all
-// of the pictures and events, where Constraints has room only for as many as can be counted. So the
-// clues go in here, and what's left among the chosen is packed into Constraints.
+// Which have to come before which, among all of the pictures and events. Constraints says the same
+// kind of thing, but has room only for as many as can be counted. So the clues go in here, the rest
+// are taken out, and what's left among the chosen is packed into Constraints.
 pub type Precedence { pub readonly size: Size, is_earlier: List<List<Bool>> }
   claim @is_earlier.size == @size and every row in @is_earlier { row.size == @size }
 
