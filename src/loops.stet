@@ -1,5 +1,4 @@
 // Explains why no order fits the clues.
-import hint
 import ./evidence { Evidence, Link, Source, Subject, is_linked, one_for_each_pair }
 import ./routes { Routes, Trip }
 
@@ -79,8 +78,6 @@ fn shortest_loop(size: Size, links: [Link], shown: [Loop]) -> Loop? {
   claim if result is some(found) {
     every link in found.links { links.has(link) }
   }
-
-  hint.no_inline()  // Inlined into `find`, this makes dense clues about 8% slower.
 
   allowed = Routes.new(size, links, clashing_subjects(shown))
   loop_along(try next_trip(allowed, shown), links)

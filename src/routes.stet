@@ -14,16 +14,15 @@ pub fn Routes.new(size: Size, links: [Link], clashing: [Subject]) -> Routes {
   var is_split = List.filled(size, false)
   for subject in clashing { is_split[subject] = true }
 
-  var edges = List<(Int, Int)>()
+  var successors = List.filled(2 * size, List<Int>())
   for link in links {
     is_by_date = link.reason is :dated(_, _)
     target = if is_by_date and is_split[link.later] { link.later + size } else { link.later }
-    edges.push((link.earlier, target))
-    if not is_by_date and is_split[link.earlier] { edges.push((link.earlier + size, target)) }
+    successors[link.earlier].push(target)
+    if not is_by_date and is_split[link.earlier] { successors[link.earlier + size].push(target) }
   }
 
-  network = Graph.from_edges(2 * size, edges) else panic("links join subjects that exist")
-  Routes { size, network }
+  Routes { size, network: Graph.of_lists(successors) }
 }
 
 // The subjects that a loop goes through, with the first of them again at the end.
